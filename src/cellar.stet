@@ -1,0 +1,73 @@
+// What the cellar master describes: the tanks, the wines in them, and what has to be done by when.
+import time
+
+// Far more than any tank holds, and small enough that no total can overflow.
+pub const max_liters = 1_000_000_000
+
+pub type Liters = Int where 0 <= it <= max_liters
+pub type TankId = Size  // A position in Cellar.tanks, and in any list of Contents.
+pub type WineId = Size  // A position in Cellar.wines.
+
+// `minimum` is the least that the tank may hold overnight, unless it's empty.
+pub data Tank { name: Text, capacity: Liters, minimum: Liters } where minimum <= capacity
+
+pub type Contents =
+  | clean
+  | dirty(last_wine: WineId?)  // It's none after sediment, or if nobody knows.
+  | filled(wine: WineId, liters: Liters)
+  | on_sediment(wine: WineId, liters: Liters, sediment: Liters)  // The wine has to be racked.
+
+// Permission to mix any of `parts` with each other or with `wine`, which is what the mix becomes.
+pub data Blend { wine: WineId, parts: List<WineId> }
+
+pub data Cellar {
+  tanks: List<Tank>,
+  start: List<Contents>,  // What each tank holds before any work.
+  wines: List<Text>,
+  blends: List<Blend>,
+  workdays: List<time.Date>,
+  harvest_day: time.Date,
+  room_needed: Liters,
+  smallest_harvest_tank: Liters,
+  liters_per_day: Liters,
+  washes_per_day: Size,
+} where start.size == tanks.size
+
+// Returns none for an empty tank.
+pub fn Contents.wine(self) -> WineId? {
+  match self {
+    :clean | :dirty(_) => none
+    :filled(wine, _) | :on_sediment(wine, _, _) => wine
+  }
+}
+
+pub fn Contents.is_empty(self) -> Bool { self is :clean | :dirty(_) }
+
+pub fn Contents.needs_racking(self) -> Bool { self is :on_sediment(_, _, _) }
+
+// The wine that a pump can draw, which leaves out the sediment.
+pub fn Contents.clear_liters(self) -> Liters {
+  match self {
+    :clean | :dirty(_) => 0
+    :filled(_, liters) | :on_sediment(_, liters, _) => liters
+  }
+}
+
+pub fn Contents.sediment(self) -> Liters {
+  if self is :on_sediment(_, _, sediment) { sediment } else { 0 }
+}
+
+// All that's in the tank, sediment included.
+pub fn Contents.level(self) -> Int { @clear_liters() + @sediment() }
+
+// Whether the tank may be left like this overnight.
+pub fn Tank.keeps(self, contents: Contents) -> Bool {
+  contents.is_empty() or contents.level() >= @minimum
+}
+
+pub fn Blend.allows(self, wine: WineId) -> Bool { wine == @wine or @parts.has(wine) }
+
+// The room that this tank gives the harvest, once it's empty and washed.
+pub fn Cellar.room_in(self, tank: Tank) -> Liters {
+  if tank.capacity >= @smallest_harvest_tank { tank.capacity } else { 0 }
+}

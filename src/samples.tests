@@ -1,0 +1,33 @@
+// Cellars and steps for the other tests.
+import time
+import ./cellar { Blend, Cellar, Contents, Liters, Tank, TankId }
+import ./steps { Pump, Step }
+
+pub const merlot = 0
+pub const syrah = 1
+pub const white = 2
+pub const house_red = 3
+
+pub fn september(day: Int) -> time.Date { time.Date.of(2027, 9, day) else panic("not a date") }
+
+// Each tank is a capacity and its contents, and has to be 90% full overnight. There are three days.
+pub fn cellar_of(tanks: [(Liters, Contents)]) -> Cellar {
+  Cellar {
+    tanks: List.filled_by(tanks.size, id => {
+      Tank { name: "T{id}", capacity: tanks[id].0, minimum: tanks[id].0 * 9 / 10 }
+    }),
+    start: tanks.map(tank => tank.1),
+    wines: ["Merlot", "Syrah", "White", "House red"],
+    blends: [Blend { wine: house_red, parts: [merlot, syrah] }],
+    workdays: [september(1), september(2), september(3)],
+    harvest_day: september(4),
+    room_needed: 0,
+    smallest_harvest_tank: 0,
+    liters_per_day: 2000,
+    washes_per_day: 2,
+  }
+}
+
+pub fn pump(source: TankId, target: TankId, liters: Liters) -> Step {
+  :pump(Pump { source, target, liters })
+}

@@ -1,0 +1,145 @@
+// The three things that the crew can do to a tank, and when each of them is allowed.
+import ./cellar { Cellar, Contents, Liters, TankId, WineId }
+
+// `blend` is the wine that the target becomes, if it holds a different wine from the source.
+pub data Pump { source: TankId, target: TankId, liters: Liters, blend: WineId? = none }
+
+pub type Step = pump(Pump) | drain(TankId) | wash(TankId)
+
+pub type Refusal =
+  | same_tank
+  | nothing_to_pump
+  | too_little_wine
+  | overflow
+  | unwashed
+  | onto_sediment
+  | unapproved_blend
+  | not_drawn_off
+  | not_dirty
+
+pub fn Step.tanks(self) -> List<TankId> {
+  match self {
+    :pump(pump) => [pump.source, pump.target]
+    :drain(tank) | :wash(tank) => [tank]
+  }
+}
+
+pub fn Step.liters_pumped(self) -> Liters {
+  if self is :pump(pump) { pump.liters } else { 0 }
+}
+
+// The wine in the whole cellar, without its sediment.
+pub spec fn clear_total(tanks: [Contents]) -> Int { tanks.sum(each => Int(each.clear_liters())) }
+
+spec fn is_approved(cellar: Cellar, first: WineId, second: WineId, mix: WineId) -> Bool {
+  any blend in cellar.blends {
+    blend.wine == mix
+      and (first == mix or blend.parts.has(first))
+      and (second == mix or blend.parts.has(second))
+  }
+}
+
+// Whether a tank may go from `before` to `after` by receiving `wine`.
+spec fn is_safe_filling(cellar: Cellar, before: Contents, wine: WineId, after: Contents) -> Bool {
+  :filled(now, _) = after else return false
+  match before {
+    :clean => now == wine
+    :dirty(last_wine) => now == wine and last_wine == wine
+    :filled(held, _) => if held == wine {
+      now == wine
+    } else {
+      is_approved(cellar, held, wine, now)
+    }
+    :on_sediment(_, _, _) => false
+  }
+}
+
+// Takes one step, or refuses it and leaves the tanks as they were.
+pub fn apply(cellar: Cellar, edit tanks: [Contents], step: Step) {
+  claim if fails { tanks == old tanks }
+
+  // No wine is lost or invented.
+  claim clear_total(tanks) == clear_total(old tanks)
+
+  // A step only changes the tanks that it names.
+  claim every id in 0..tanks.size {
+    if tanks[id] != (old tanks)[id] {
+      match step {
+        :pump(pump) => id == pump.source or id == pump.target
+        :drain(tank) | :wash(tank) => id == tank
+      }
+    }
+  }
+
+  // Wine only goes into a washed tank, onto itself or into an approved blend, and never overflows.
+  claim if succeeds and step is :pump(pump) {
+    (old tanks)[pump.source].wine() is some(wine)
+      and is_safe_filling(cellar, (old tanks)[pump.target], wine, tanks[pump.target])
+      and tanks[pump.target].level() == (old tanks)[pump.target].level() + pump.liters
+      and tanks[pump.target].level() <= cellar.tanks[pump.target].capacity
+  }
+
+  // The source keeps its wine and its sediment, or remembers the wine that it was emptied of.
+  claim if succeeds and step is :pump(pump) {
+    tanks[pump.source].needs_racking() == (old tanks)[pump.source].needs_racking()
+      and tanks[pump.source].sediment() == (old tanks)[pump.source].sediment()
+      and (tanks[pump.source].wine() == (old tanks)[pump.source].wine()
+        or tanks[pump.source] == :dirty((old tanks)[pump.source].wine()))
+  }
+
+  // A drained tank can't take any wine until it's washed, and only an empty tank is washed.
+  claim if succeeds and step is :drain(tank) { tanks[tank] == :dirty(none) }
+  claim if succeeds and step is :wash(tank) { (old tanks)[tank] is :dirty(_) }
+
+  match step {
+    :pump(pump) => {
+      if pump.source == pump.target { fail Refusal.same_tank }
+      if pump.liters == 0 { fail Refusal.nothing_to_pump }
+      wine = tanks[pump.source].wine() else fail Refusal.too_little_wine
+      source = after_drawing(tanks[pump.source], pump.liters)
+      mix = wine_after_filling(cellar, tanks[pump.target], wine, pump.blend)
+      level = tanks[pump.target].level() + pump.liters
+      if level > cellar.tanks[pump.target].capacity { fail Refusal.overflow }
+
+      tanks[pump.source] = source
+      tanks[pump.target] = :filled(mix, level)
+    }
+    :drain(tank) => {
+      if tanks[tank] is not :on_sediment(_, 0, _) { fail Refusal.not_drawn_off }
+      tanks[tank] = :dirty(none)
+    }
+    :wash(tank) => {
+      if tanks[tank] is not :dirty(_) { fail Refusal.not_dirty }
+      tanks[tank] = :clean
+    }
+  }
+}
+
+fn after_drawing(source: Contents, drawn: Liters) -> Contents {
+  match source {
+    :filled(wine, liters) if drawn == liters => :dirty(wine)
+    :filled(wine, liters) if drawn < liters => :filled(wine, liters - drawn)
+    :on_sediment(wine, liters, sediment) if drawn <= liters =>
+      :on_sediment(wine, liters - drawn, sediment)
+    else => fail Refusal.too_little_wine
+  }
+}
+
+fn wine_after_filling(cellar: Cellar, target: Contents, wine: WineId, blend: WineId?) -> WineId {
+  match target {
+    :clean => wine
+    :dirty(last_wine) => if last_wine == wine { wine } else { fail Refusal.unwashed }
+    :on_sediment(_, _, _) => fail Refusal.onto_sediment
+    :filled(held, _) if held == wine => wine
+    :filled(held, _) => {
+      mix = blend else fail Refusal.unapproved_blend
+      if not cellar.blends.any(
+        each => each.wine == mix and each.allows(held) and each.allows(wine)
+      ) {
+        fail Refusal.unapproved_blend
+      }
+
+      mix
+    }
+  }
+}
