@@ -1,0 +1,43 @@
+import ./samples { cellar_of, merlot, pump }
+
+// The wine has to be racked, and only fits the tank that it's in.
+fn crowded() -> Cellar {
+  Cellar { ..cellar_of([(1000, :on_sediment(merlot, 950, 50)), (2000, :clean)]), room_needed: 2000 }
+}
+
+fn out_and_back() -> List<Step> { [pump(0, 1, 950), :drain(0), :wash(0), pump(1, 0, 950)] }
+
+test "a tank may be half empty during the day" {
+  plan = check(crowded(), [out_and_back(), [:wash(1)]])
+  expect plan.days[0].night == [:filled(merlot, 950), :dirty(merlot)]
+  expect plan.end == [:filled(merlot, 950), :clean]
+}
+
+test "no tank may be half empty overnight, even if there's no work" {
+  work = out_and_back()
+  expect check(crowded(), [copy work[..3], [work[3], :wash(1)]]) fails :underfilled
+  expect check(cellar_of([(1000, :filled(merlot, 899))]), []) fails :underfilled
+  expect check(cellar_of([(1000, :filled(merlot, 900))]), []) succeeds
+}
+
+test "a day's work has to be within the crew's limits" {
+  proposal = [out_and_back() + [:wash(1)]]
+  expect check(Cellar { ..crowded(), liters_per_day: 1900, washes_per_day: 2 }, proposal) succeeds
+  expect check(Cellar { ..crowded(), liters_per_day: 1899 }, proposal) fails :too_much_pumping
+  expect check(Cellar { ..crowded(), washes_per_day: 1 }, proposal) fails :too_much_washing
+}
+
+test "the cellar has to be ready by harvest day" {
+  expect check(crowded(), []) fails :not_racked
+  expect check(crowded(), [out_and_back()]) fails :too_little_room
+  expect check(crowded(), [out_and_back(), [], [:wash(1)]]) succeeds
+  expect check(crowded(), [out_and_back(), [], [], [:wash(1)]]) fails :too_many_days
+  expect check(Cellar { ..crowded(), smallest_harvest_tank: 2001 }, [
+    out_and_back(),
+    [:wash(1)],
+  ]) fails :too_little_room
+}
+
+test "a step that's refused spoils the plan" {
+  expect check(crowded(), [[pump(0, 1, 950), :drain(0), pump(1, 0, 950)]]) fails :unwashed
+}
