@@ -1,0 +1,215 @@
+// Reads the cellar master's file, whose lines may come in any order. README.md gives the format.
+import time
+import unicode
+import ./cellar { Blend, Cellar, Contents, Liters, Tank, WineId }
+import ./words { Mistake, Percent, Words }
+
+data TankLine { name: Text, capacity: Liters, min_fill: Percent?, contents: Contents }
+data RackLine { line: Int, tank: Text, loss: Liters }
+
+// What's been read so far. Its maps are keyed by unicode.name_key, so that case doesn't matter.
+data Draft {
+  tanks: Map<Text, TankLine> = Map(),
+  wine_ids: Map<Text, WineId> = Map(),
+  wines: List<Text> = [],
+  racks: List<RackLine> = [],
+  blends: List<(Int, Blend)> = [],  // Each has its line.
+  closed_dates: Set<time.Date> = Set(),
+  closed_weekdays: Set<Int> = Set(),
+  settings_given: Set<Text> = Set(),
+  start: time.Date? = none,
+  harvest: time.Date? = none,
+  room: Liters? = none,
+  smallest_harvest_tank: Liters = 0,
+  min_fill: Percent? = none,
+  pump: Liters? = none,
+  washes: Size? = none,
+}
+
+const weekdays: List<Text> = [
+  "monday", "tuesday", "wednesday", "thursday", "friday", "saturday", "sunday",
+]
+
+pub fn parse(bytes: [u8]) -> Cellar {
+  text = bytes.utf8() else fail Mistake { line: none, message: "the file isn't UTF-8 text" }
+  var draft = Draft {}
+  for index, line in text.trim_prefix("\u{feff}").lines() {
+    var words = Words(index + 1, line)
+    if words.is_done() { continue }
+    draft.read_line(edit words)
+    words.finish()
+  }
+
+  draft.into_cellar()
+}
+
+fn Draft.read_line(edit self, edit words: Words) {
+  keyword = words.next("a keyword")
+  match keyword {
+    "tank" => @read_tank(edit words)
+    "rack" => {
+      tank = words.name("a tank's name")
+      words.keyword("loss")
+      @racks.push(RackLine { line: words.line, tank, loss: words.number("a loss in liters", 0) })
+    }
+    "blend" => @read_blend(edit words)
+    "closed" => @read_closed(edit words)
+    else => @read_setting(keyword, edit words)
+  }
+}
+
+fn Draft.read_setting(edit self, keyword: Str, edit words: Words) {
+  if @settings_given.has(keyword) { fail words.mistake("\"{keyword}\" is given twice") }
+  @settings_given.add(keyword)
+  match keyword {
+    "start" => @start = words.date()
+    "harvest" => @harvest = words.date()
+    "min-fill" => @min_fill = words.percent()
+    "pump" => @pump = words.number("liters a day", 1)
+    "washes" => @washes = words.number("washes a day", 1)
+    "room" => {
+      @room = words.number("liters of room", 0)
+      if words.accept("min-tank") { @smallest_harvest_tank = words.number("a size in liters", 1) }
+    }
+    else => fail words.unexpected(
+      "start, harvest, closed, room, min-fill, pump, washes, tank, rack or blend",
+      keyword,
+    )
+  }
+}
+
+fn Draft.read_tank(edit self, edit words: Words) {
+  name = words.name("a tank's name")
+  key = unicode.name_key(name)
+  if @tanks.has(key) { fail words.mistake("there's already a tank {name}") }
+
+  capacity = words.number("a size in liters", 1)
+  min_fill: Percent? = if words.accept("min-fill") { words.percent() } else { none }
+  var contents = Contents.clean
+  if words.accept("dirty") {
+    contents = :dirty(none)
+  } else if words.accept("holds") {
+    liters = words.number("liters of wine", 1)
+    if liters > capacity {
+      fail words.mistake("{name} can't hold more than its {capacity} liters")
+    }
+
+    contents = :filled(@wine_id(words.name("a wine's name")), liters)
+  }
+
+  @tanks[key] = TankLine { name, capacity, min_fill, contents }
+}
+
+fn Draft.read_blend(edit self, edit words: Words) {
+  wine = @wine_id(words.name("the blend's name"))
+  if @blends.any(((_, blend)) => blend.wine == wine) {
+    fail words.mistake("there's already a blend {@wines[wine]}")
+  }
+
+  words.keyword("of")
+  var parts = List<WineId>()
+  while not words.is_done() { parts.push_unique(@wine_id(words.name("a wine's name"))) }
+  if parts.size < 2 {
+    fail words.mistake("a blend needs two or more different wines")
+  }
+
+  if parts.has(wine) { fail words.mistake("a blend needs a name of its own") }
+  @blends.push((words.line, Blend { wine, parts }))
+}
+
+fn Draft.read_closed(edit self, edit words: Words) {
+  wanted = "a day of the week or a date"
+  loop {
+    word = words.next(wanted)
+    if weekdays.find(word.lower_ascii()) is some(index) {
+      @closed_weekdays.add(index + 1)
+    } else {
+      @closed_dates.add(time.Date.parse(word) else fail words.unexpected(wanted, word))
+    }
+
+    if words.is_done() { return }
+  }
+}
+
+fn Draft.wine_id(edit self, name: Str) -> WineId {
+  id = @wine_ids.get_or_insert(unicode.name_key(name), @wines.size)
+  if id == @wines.size { @wines.push(name) }
+  id
+}
+
+fn missing(keyword: Str) -> Mistake {
+  Mistake { line: none, message: "there's no \"{keyword}\" line" }
+}
+
+fn Draft.into_cellar(edit self) -> Cellar {
+  if @tanks.is_empty() { fail missing("tank") }
+  @check_blend_parts()
+  for rack in copy @racks { @mark_sediment(rack) }
+
+  min_fill = @min_fill else fail missing("min-fill")
+  harvest_day = @harvest else fail missing("harvest")
+  Cellar {
+    tanks: @tanks.map((_, tank) => {
+      minimum = (tank.capacity * (tank.min_fill else min_fill)).ceil_div(100)
+      Tank { name: tank.name, capacity: tank.capacity, minimum }
+    }),
+    start: @tanks.map((_, tank) => tank.contents),
+    wines: @wines,
+    blends: @blends.map(((_, blend)) => blend),
+    workdays: @workdays(@start else fail missing("start"), harvest_day),
+    harvest_day,
+    room_needed: @room else fail missing("room"),
+    smallest_harvest_tank: @smallest_harvest_tank,
+    liters_per_day: @pump else fail missing("pump"),
+    washes_per_day: @washes else fail missing("washes"),
+  }
+}
+
+// A part that's in no tank and isn't a blend is most likely misspelled.
+fn Draft.check_blend_parts(self) {
+  var known = Set.of(@tanks.filter_map((_, tank) => tank.contents.wine()))
+  for (_, blend) in @blends { known.add(blend.wine) }
+  for (line, blend) in @blends {
+    for part in blend.parts {
+      if not known.has(part) {
+        fail Mistake { line, message: "no tank holds {@wines[part]}" }
+      }
+    }
+  }
+}
+
+fn Draft.mark_sediment(edit self, rack: RackLine) {
+  line = rack.line
+  edit tank = @tanks.get(unicode.name_key(rack.tank))
+    else fail Mistake { line, message: "there's no tank {rack.tank}" }
+  if tank.contents.needs_racking() {
+    fail Mistake { line, message: "{tank.name} is racked twice" }
+  }
+
+  :filled(wine, liters) = tank.contents
+    else fail Mistake { line, message: "{tank.name} is empty, so it can't be racked" }
+  if rack.loss >= liters {
+    fail Mistake {
+      line,
+      message: "the loss has to be less than the {liters} liters in {tank.name}",
+    }
+  }
+
+  tank.contents = :on_sediment(wine, liters - rack.loss, rack.loss)
+}
+
+fn Draft.is_open(self, date: time.Date) -> Bool {
+  not @closed_dates.has(date) and not @closed_weekdays.has(date.weekday())
+}
+
+fn Draft.workdays(self, start: time.Date, harvest: time.Date) -> List<time.Date> {
+  if harvest <= start {
+    fail Mistake { line: none, message: "harvest has to come after start" }
+  }
+
+  if not @is_open(start) {
+    fail Mistake { line: none, message: "start is on a closed day" }
+  }
+
+  start.through(harvest).filter(date => date < harvest and @is_open(date))
+}

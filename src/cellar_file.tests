@@ -1,0 +1,87 @@
+import ./samples { september }
+
+const settings = "start 2027-09-01\nharvest 2027-09-07\nroom 0\nmin-fill 95%\npump 500\nwashes 2\n"
+
+// The first of these lines is line 7.
+fn mistake_in(lines: Str) -> Text {
+  _ = parse(settings + lines) catch mistake { return mistake.text() }
+  "no mistake"
+}
+
+test "every kind of line is read, in any order" {
+  cellar = parse("""
+    \u{feff}#The east hall
+    rack a1 loss 20
+    blend "House red" of "merlot 26" Rosé
+    tank A1 1001 holds 990 "Merlot 26"  # by the door
+    tank "Old vat" 500 min-fill 10% holds 70 ROSÉ\r
+
+    tank B1 300 dirty
+    tank B2 300
+    closed Sunday 2027-09-02
+    room 250 min-tank 300
+    start 2027-09-01
+    harvest 2027-09-07
+    min-fill 95%
+    pump 500
+    washes 2
+    """)
+  expect cellar == Cellar {
+    tanks: [
+      Tank { name: "A1", capacity: 1001, minimum: 951 },
+      Tank { name: "Old vat", capacity: 500, minimum: 50 },
+      Tank { name: "B1", capacity: 300, minimum: 285 },
+      Tank { name: "B2", capacity: 300, minimum: 285 },
+    ],
+    start: [:on_sediment(1, 970, 20), :filled(2, 70), :dirty(none), :clean],
+    wines: ["House red", "merlot 26", "Rosé"],
+    blends: [Blend { wine: 0, parts: [1, 2] }],
+    workdays: [september(1), september(3), september(4), september(6)],
+    harvest_day: september(7),
+    room_needed: 250,
+    smallest_harvest_tank: 300,
+    liters_per_day: 500,
+    washes_per_day: 2,
+  }
+}
+
+test mistake_in {
+  ""                                    => `there's no "tank" line`
+  "tank"                                => "line 7: expected a tank's name, but the line ends"
+  `tank "" 5`                           => `line 7: expected a tank's name, but found ""`
+  `tank "A 5`                           => "line 7: a quote isn't closed"
+  "tank A 0"                            => `line 7: expected a size in liters from 1 to 1000000000, but found "0"`
+  "tank A 1,000"                        => `line 7: expected a size in liters from 1 to 1000000000, but found "1,000"`
+  "tank A 1000000001"                   =>
+    `line 7: expected a size in liters from 1 to 1000000000, but found "1000000001"`
+  "tank A 5 min-fill 101%"              => `line 7: expected a whole percentage from 0% to 100%, but found "101%"`
+  "tank A 5 holds 6 Red"                => "line 7: A can't hold more than its 5 liters"
+  "tank A 5 holds 5 Lot #5"             => `line 7: expected the end of the line, but found "#5"`
+  "tank A 5\ntank a 6"                  => "line 8: there's already a tank a"
+  "pump 9"                              => `line 7: "pump" is given twice`
+  "closed someday"                      => `line 7: expected a day of the week or a date, but found "someday"`
+  "tank A 5\nclosed wednesday"          => "start is on a closed day"
+  "tank A 5\nrack B loss 1"             => "line 8: there's no tank B"
+  "tank A 5\nrack A 1"                  => `line 8: expected "loss", but found "1"`
+  "tank A 5\nrack A loss 1"             => "line 8: A is empty, so it can't be racked"
+  "tank A 5 holds 5 Red\nrack A loss 5" => "line 8: the loss has to be less than the 5 liters in A"
+  "tank A 5 holds 5 Red\nrack A loss 1\nrack A loss 1" => "line 9: A is racked twice"
+  "blend Mix of Red red"                => "line 7: a blend needs two or more different wines"
+  "blend Red of Red White"              => "line 7: a blend needs a name of its own"
+  "blend Mix of A B\nblend Mix of A C"  => "line 8: there's already a blend Mix"
+  "tank A 5 holds 5 Red\nblend Mix of Red Whyte" => "line 8: no tank holds Whyte"
+}
+
+test "each setting is required" {
+  lines = settings.lines()
+  left_out = lines[each(0..6)]
+  text = lines.filter(line => line != left_out).join("\n") + "\ntank A 5"
+  expect parse(text) fails Mistake { line: none, .. }
+}
+
+test "there has to be a day to work on" {
+  expect parse(settings.replace("09-07", each("09-01", "08-31")) + "tank A 5") fails Mistake {
+    message: "harvest has to come after start",
+    ..,
+  }
+}
