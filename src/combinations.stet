@@ -1,0 +1,100 @@
+// Finds combinations of tanks that are large enough for a wine, and that it fills well enough.
+import ./cellar { Tank, TankId }
+
+data Entry {
+  id: TankId,
+  capacity: Int,
+  minimum: Int,
+  capacity_from_here: Int,  // The total of this entry and all that follow it.
+  next_kind: Size,          // The next entry with another capacity or minimum.
+}
+
+// Tanks to choose from, largest first.
+pub type Stock { entries: List<Entry> }
+
+// Tanks with the same capacity and minimum are interchangeable, so of those, a combination always
+// takes the ones that come first in `ids`.
+pub fn Stock.new(tanks: [Tank], ids: [TankId]) -> Stock {
+  var entries = List<Entry>(), total = 0
+  for position, id in reverse ids.sorted_by(each => (-tanks[each].capacity, tanks[each].minimum)) {
+    tank = tanks[id]
+    total += tank.capacity
+    var next_kind: Size = position + 1
+    if entries.last() is some(next)
+        and next.capacity == tank.capacity
+        and next.minimum == tank.minimum {
+      next_kind = next.next_kind
+    }
+
+    entries.push(Entry {
+      id,
+      capacity: tank.capacity,
+      minimum: tank.minimum,
+      capacity_from_here: total,
+      next_kind,
+    })
+  }
+
+  entries.reverse()
+  Stock { entries }
+}
+
+// A depth-first search for combinations, which can be resumed.
+pub type Fits {
+  entries: [Entry],
+  capacity_missing: Int,
+  wine_left: Int,
+  chosen: List<Size> = [],
+  position: Size = 0,  // The next entry to try.
+}
+
+// Looks for tanks that hold `liters` or more, and whose minimums add up to `available` or less. No
+// combination has a tank that it could do without.
+pub fn Stock.fits(self, liters: Int, available: Int) -> Fits {
+  require liters > 0
+
+  Fits { entries: @entries, capacity_missing: liters, wine_left: available }
+}
+
+// Each tank that's tried uses up one unit of `effort`. Returns none if there are no more
+// combinations, or if the effort has run out.
+pub fn Fits.next(edit self, edit effort: Int) -> List<TankId>? {
+  while effort > 0 {
+    effort -= 1
+    if @position == @entries.size or @entries[@position].capacity_from_here < @capacity_missing {
+      if @chosen.is_empty() { return none }
+      @put_back()
+      continue
+    }
+
+    entry = @entries[@position]
+    if entry.minimum > @wine_left {
+      @position = entry.next_kind
+      continue
+    }
+
+    @chosen.push(@position)
+    @position += 1
+    @capacity_missing -= entry.capacity
+    @wine_left -= entry.minimum
+    if @capacity_missing <= 0 {
+      found = @chosen.map(position => @entries[position].id)
+      @put_back()
+      return found
+    }
+  }
+
+  none
+}
+
+// Skips the other combinations that begin with the same tank as the current one.
+pub fn Fits.skip_largest(edit self) {
+  while not @chosen.is_empty() { @put_back() }
+}
+
+fn Fits.put_back(edit self) {
+  entry = @entries[@chosen.pop() else panic("a tank has been chosen")]
+  @capacity_missing += entry.capacity
+  @wine_left += entry.minimum
+  @position = entry.next_kind
+}
