@@ -71,3 +71,10 @@ pub fn Blend.allows(self, wine: WineId) -> Bool { wine == @wine or @parts.has(wi
 pub fn Cellar.room_in(self, tank: Tank) -> Liters {
   if tank.capacity >= @smallest_harvest_tank { tank.capacity } else { 0 }
 }
+
+// The tanks that can't be left overnight, if they hold these contents.
+pub fn Cellar.underfilled(self, contents: [Contents]) -> List<TankId> {
+  @tank_ids().filter(id => not @tanks[id].keeps(contents[id]))
+}
+
+pub fn Cellar.tank_ids(self) -> List<TankId> { List.filled_by(@tanks.size, id => id) }
