@@ -78,3 +78,16 @@ pub fn Cellar.underfilled(self, contents: [Contents]) -> List<TankId> {
 }
 
 pub fn Cellar.tank_ids(self) -> List<TankId> { List.filled_by(@tanks.size, id => id) }
+
+// The liters that can be pumped in.
+pub fn Tank.headroom(self, contents: Contents) -> Int {
+  if contents.needs_racking() { 0 } else { @capacity - contents.level() }
+}
+
+// The liters that the tank needs to reach its minimum.
+pub fn Tank.shortfall(self, contents: Contents) -> Int { max(@minimum - contents.level(), 0) }
+
+// The liters that can be drawn without taking the tank below its minimum.
+pub fn Tank.surplus(self, contents: Contents) -> Int {
+  min(max(contents.level() - @minimum, 0), contents.clear_liters())
+}

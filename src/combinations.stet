@@ -39,6 +39,8 @@ pub fn Stock.new(tanks: [Tank], ids: [TankId]) -> Stock {
   Stock { entries }
 }
 
+pub fn Stock.size(self) -> Size { @entries.size }
+
 // A depth-first search for combinations, which can be resumed.
 pub type Fits {
   entries: [Entry],

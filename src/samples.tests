@@ -31,3 +31,36 @@ pub fn cellar_of(tanks: [(Liters, Contents)]) -> Cellar {
 pub fn pump(source: TankId, target: TankId, liters: Liters) -> Step {
   :pump(Pump { source, target, liters })
 }
+
+pub type Few = Int where 0 <= it <= 3
+pub type Several = Int where 1 <= it <= 12
+pub type Use = clean | dirty | filled | to_rack
+pub data TankSketch { capacity: Several, slack: Few, use: Use, wine: Few, air: Several, loss: Few }
+pub type TankSketches = List<TankSketch> where it.size <= 6
+
+// A tiny cellar, in a form that can be generated.
+pub data Sketch { tanks: TankSketches, room: Several?, liters_per_day: Several, washes: Few }
+
+fn TankSketch.contents(self) -> Contents {
+  level = max(@capacity - @air / 3, 1)
+  loss = min(@loss, level - 1)
+  match @use {
+    :clean => :clean
+    :dirty => :dirty(none)
+    :filled => :filled(@wine, level)
+    :to_rack => :on_sediment(@wine, level - loss, loss)
+  }
+}
+
+pub fn Sketch.cellar(self) -> Cellar {
+  Cellar {
+    ..cellar_of([]),
+    tanks: @tanks.map(tank => {
+      Tank { name: "T", capacity: tank.capacity, minimum: max(tank.capacity - tank.slack, 0) }
+    }),
+    start: @tanks.map(tank => tank.contents()),
+    room_needed: @room else 0,
+    liters_per_day: @liters_per_day * 3,
+    washes_per_day: @washes + 1,
+  }
+}
