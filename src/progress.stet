@@ -1,0 +1,74 @@
+// Measures how far the cellar is from ready. The measure is a sum over the tanks, so a move is
+// judged by looking only at the tanks that it changes.
+import splitmix
+import ./cellar { Cellar, Contents, TankId }
+
+pub data Progress {
+  unracked_tanks: Int = 0,
+  unracked_liters: Int = 0,
+  underfilled_tanks: Int = 0,
+  liters_to_settle: Int = 0,  // For each underfilled tank, to top it up or empty it.
+  room: Int = 0,  // It counts empty tanks that are still dirty, since they can be washed.
+
+  // These are hashes, in which two tanks of the same size and minimum are interchangeable.
+  layout: u64 = 0,
+  empty_tanks: u64 = 0,
+}
+
+pub fn Progress.new(cellar: Cellar, contents: [Contents]) -> Progress {
+  var progress = Progress {}
+  for id, each in contents { progress.count(cellar, id, each, 1) }
+  progress
+}
+
+pub fn Progress.change(edit self, cellar: Cellar, id: TankId, before: Contents, after: Contents) {
+  @count(cellar, id, before, -1)
+  @count(cellar, id, after, 1)
+}
+
+fn hash(numbers: [Int]) -> u64 {
+  var state: u64 = 0
+  for number in numbers { state = splitmix.mix(state +% u64.wrap(number) +% 1) }
+  state
+}
+
+// Adds the tank's part of each sum, or takes it away if `sign` is -1.
+fn Progress.count(edit self, cellar: Cellar, id: TankId, contents: Contents, sign: Int) {
+  tank = cellar.tanks[id]
+  if contents.needs_racking() {
+    @unracked_tanks += sign
+    @unracked_liters += sign * contents.clear_liters()
+  }
+
+  if not tank.keeps(contents) {
+    @underfilled_tanks += sign
+    @liters_to_settle += sign * min(tank.shortfall(contents), contents.clear_liters())
+  }
+
+  shape = hash([tank.capacity, tank.minimum])
+  if contents.is_empty() {
+    @room += sign * cellar.room_in(tank)
+    @empty_tanks = @empty_tanks +% shape *% u64.wrap(sign)
+  }
+
+  held = match contents {
+    :clean => hash([0])
+    :dirty(wine) => hash([1, wine else -1])
+    :filled(wine, liters) => hash([2, wine, liters])
+    :on_sediment(wine, liters, sediment) => hash([3, wine, liters, sediment])
+  }
+
+  @layout = @layout +% splitmix.mix(shape ^ held) *% u64.wrap(sign)
+}
+
+pub fn Progress.room_missing(self, cellar: Cellar) -> Int { max(cellar.room_needed - @room, 0) }
+
+// Whether only washing is left to do.
+pub fn Progress.is_done(self, cellar: Cellar) -> Bool {
+  @unracked_tanks == 0 and @underfilled_tanks == 0 and @room_missing(cellar) == 0
+}
+
+// Two states with the same outlook have much the same moves ahead of them.
+pub fn Progress.outlook(self) -> u64 {
+  @empty_tanks +% hash([@unracked_liters, @underfilled_tanks])
+}

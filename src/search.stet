@@ -1,0 +1,250 @@
+// A beam search for a plan. It keeps the most promising states after each move, and if that leads
+// nowhere, starts again with a wider beam. It may miss a plan, and what it finds is only a
+// proposal.
+import ./audit
+import ./cellar { Cellar, Contents }
+import ./moves { Breadth, Choices }
+import ./progress { Progress }
+import ./steps { Step }
+import ./timetable { Timetable }
+
+pub data Proposal { days: List<List<Step>>, cost: Int }
+
+// `closest` is the state that came nearest to being ready.
+pub type Outcome = found(Proposal) | stuck(closest: List<Contents>)
+
+// Costs are in liters pumped. These weights make progress count for more than saving work.
+const racking_weight = 64
+const room_weight = 32
+const underfill_weight = 48
+
+data Pass { width: Size, breadth: Breadth, patience: Int }  // It ends after that many idle moves.
+
+const passes: List<Pass> = [
+  Pass { width: 1, breadth: :narrow, patience: 8 },
+  Pass { width: 4, breadth: :narrow, patience: 8 },
+  Pass { width: 8, breadth: :wide, patience: 8 },
+  Pass { width: 32, breadth: :wide, patience: 10 },
+  Pass { width: 128, breadth: :wide, patience: 12 },
+  Pass { width: 1024, breadth: :wide, patience: 16 },
+]
+
+// Once there's a plan, wider beams than this aren't worth waiting for.
+const widest_for_polish = 32
+
+// Each lane has a beam of its own, so that a job can get worse before it gets better.
+type Lane =
+  | first_night  // Some tank has been underfilled since the start.
+  | settled      // Every tank could be left overnight.
+  | job_begun    // One move has been made since the cellar was settled.
+  | job_continued
+
+data Node {
+  contents: List<Contents>,
+  progress: Progress,
+  lane: Lane,
+  jobs: List<Frozen<List<Step>>> = [],
+  open_job: List<Step> = [],  // The steps since the cellar was last settled.
+  timetable: Timetable,
+  cost: Int = 0,
+}
+
+// A move from a node. Only the few that join the beam are made into nodes themselves.
+data Candidate { parent: Size, move: List<Step>, progress: Progress, cost: Int, score: Int }
+
+type Search {
+  cellar: read Cellar,
+  tank_cost: Int,  // What an average tank holds.
+  effort: Int,     // It counts work and not time, so that the same file always gives the same plan.
+  closest: Node,
+  seen_layouts: Set<u64> = Set(),
+  seen_outlooks: Set<u64> = Set(),
+}
+
+pub fn run(cellar: Cellar, effort: Int) -> Outcome {
+  progress = Progress(cellar, cellar.start)
+  lane: Lane = if progress.underfilled_tanks > 0 { :first_night } else { :settled }
+  root = Node { contents: cellar.start, progress, lane, timetable: Timetable(cellar) }
+  tank_cost = cellar.tanks.sum(tank => Int(tank.capacity)) / max(cellar.tanks.size, 1) + 1
+  var search = Search { cellar, tank_cost, effort, closest: root }, best: Proposal? = none
+
+  for pass in passes {
+    if best is not none and pass.width > widest_for_polish { break }
+    found = search.run_pass(root, pass) else continue
+    if best is none { search.effort = min(search.effort, effort / 4) }
+    if best is not some(earlier) or found.cost < earlier.cost { best = found }
+  }
+
+  if best is some(proposal) { :found(proposal) } else { :stuck(search.closest.contents) }
+}
+
+fn Search.run_pass(edit self, root: Node, pass: Pass) -> Proposal? {
+  @seen_layouts = Set.of([root.progress.layout])
+  @seen_outlooks = Set.of([root.progress.outlook()])
+  var beam: List<Node> = [root], record = @standing(root), idle_moves = 0
+  loop {
+    finished = beam.filter_map(node => @finish(node))
+    if finished.min_by(proposal => proposal.cost) is some(cheapest) { return cheapest }
+    if beam.is_empty() or idle_moves == pass.patience or @effort <= 0 { return none }
+
+    beam = @advance(beam, pass)
+    idle_moves += 1
+    for node in beam {
+      if node.lane is :job_begun | :job_continued or @standing(node) >= record { continue }
+      record = @standing(node)
+      idle_moves = 0
+      if record < @standing(@closest) { @closest = node }
+    }
+  }
+}
+
+// The lower it is, the nearer the node is to a plan.
+fn Search.standing(self, node: Node) -> (Bool, Int) {
+  (node.lane is :first_night, @work_left(node.progress, node.lane))
+}
+
+fn Search.work_left(self, progress: Progress, lane: Lane) -> Int {
+  // Until the first night is safe, the pump can't be spared for anything else.
+  if lane is :first_night {
+    return racking_weight * (progress.underfilled_tanks * @tank_cost + progress.liters_to_settle)
+  }
+
+  racking_weight * (progress.unracked_liters + progress.unracked_tanks * @step_cost())
+    + room_weight * progress.room_missing(@cellar)
+    + underfill_weight * (progress.liters_to_settle + progress.underfilled_tanks * @step_cost())
+}
+
+// Laying a hose or washing a tank is work too, however little is pumped.
+fn Search.step_cost(self) -> Int { @tank_cost.ceil_div(10) }
+
+fn next_lane(lane: Lane, progress: Progress) -> Lane {
+  if progress.underfilled_tanks == 0 { return :settled }
+  match lane {
+    :first_night => :first_night
+    :settled => :job_begun
+    :job_begun | :job_continued => :job_continued
+  }
+}
+
+fn Search.advance(edit self, beam: [Node], pass: Pass) -> List<Node> {
+  var lanes = List.filled(Lane.all.size, List<Candidate>())
+  for parent, node in beam {
+    if @effort <= 0 { break }
+    for candidate in take @candidates(parent, node, pass.breadth) {
+      lanes[Int(next_lane(node.lane, candidate.progress))].push(candidate)
+    }
+  }
+
+  var next = List<Node>()
+  for edit candidates in lanes {
+    candidates.sort_by_int(candidate => candidate.score)
+    next.append(@select(beam, candidates, pass.width))
+  }
+
+  next
+}
+
+fn Search.candidates(edit self, parent: Size, node: Node, breadth: Breadth) -> List<Candidate> {
+  var choices = Choices { breadth }
+  if breadth is :narrow and node.lane is :job_begun | :job_continued {
+    choices.focus = node.open_job.flat_map(step => step.tanks())
+  }
+
+  liters_left = @cellar.liters_per_day - liters_pumped(node.open_job)
+  var found = List<Candidate>(), scratch = copy node.contents
+  for move in take moves.list(@cellar, node.contents, choices, edit @effort) {
+    @effort -= 20 * move.size
+    progress = try_move(@cellar, node, edit scratch, move)
+    liters = liters_pumped(move)
+
+    // A job has to be finished today, and one transfer can settle two tanks at most.
+    if liters + progress.liters_to_settle.ceil_div(2) > liters_left { continue }
+    if @seen_layouts.has(progress.layout) { continue }
+
+    cost = node.cost + liters + move.size * @step_cost()
+    score = cost + @work_left(progress, next_lane(node.lane, progress))
+    found.push(Candidate { parent, move, progress, cost, score })
+  }
+
+  found
+}
+
+fn liters_pumped(job: [Step]) -> Int { job.sum(step => Int(step.liters_pumped())) }
+
+fn make_move(cellar: Cellar, edit contents: [Contents], move: [Step]) {
+  for step in move {
+    steps.apply(cellar, edit contents, step) catch _ { panic("a move only has allowed steps") }
+  }
+}
+
+// `scratch` is a copy of the node's contents, and is left as it was.
+fn try_move(cellar: Cellar, node: Node, edit scratch: [Contents], move: [Step]) -> Progress {
+  make_move(cellar, edit scratch, move)
+  var progress = node.progress
+  for step in move {
+    :pump(pump) = step else continue  // A move only washes and drains the tanks that it pumps.
+    for id in [pump.source, pump.target] {
+      if scratch[id] == node.contents[id] { continue }
+      progress.change(cellar, id, node.contents[id], scratch[id])
+      scratch[id] = node.contents[id]
+    }
+  }
+
+  progress
+}
+
+// Picks the best candidates, but those with a new outlook first. Otherwise, when no move makes
+// progress, the beam would fill with small shuffles that change nothing that matters.
+fn Search.select(edit self, beam: [Node], candidates: [Candidate], width: Size) -> List<Node> {
+  var chosen = List<Node>()
+  for must_be_new in [true, false] {
+    for candidate in candidates {
+      if chosen.size == width { return chosen }
+      if must_be_new == @seen_outlooks.has(candidate.progress.outlook()) { continue }
+      if @seen_layouts.has(candidate.progress.layout) { continue }
+      chosen.push(@make_node(beam[candidate.parent], candidate) else continue)
+      @seen_layouts.add(candidate.progress.layout)
+      @seen_outlooks.add(candidate.progress.outlook())
+    }
+  }
+
+  chosen
+}
+
+// Returns none if there's no day for the job.
+fn Search.make_node(edit self, parent: Node, candidate: Candidate) -> Node? {
+  @effort -= 20 + parent.contents.size + parent.jobs.size
+  job = parent.open_job + candidate.move
+  var timetable = copy parent.timetable
+  _ = try timetable.book(@cellar, job)
+
+  var node = Node {
+    ..parent,
+    progress: candidate.progress,
+    lane: next_lane(parent.lane, candidate.progress),
+    open_job: job,
+    cost: candidate.cost,
+  }
+
+  make_move(@cellar, edit node.contents, candidate.move)
+  if node.lane is :settled {
+    node.timetable = timetable
+    node.jobs.push(Frozen.of(replace(edit node.open_job, [])))
+  }
+
+  node
+}
+
+// Washes the empty tanks, the most useful first. Returns none if the cellar still isn't ready.
+fn Search.finish(self, node: Node) -> Proposal? {
+  if not node.progress.is_done(@cellar) { return none }
+  dirty = @cellar.tank_ids().filter(id => node.contents[id] is :dirty(_))
+  washes = dirty.sorted_by(id => -@cellar.tanks[id].capacity).map(id => Step.wash(id))
+  days = timetable.lay_out(@cellar, node.jobs.map(job => copy job[..]), washes)
+    else panic("these jobs were booked before")
+
+  var contents = copy @cellar.start
+  for day in days { make_move(@cellar, edit contents, day) }
+  if audit.harvest_room(@cellar, contents) < @cellar.room_needed { return none }
+  Proposal { days, cost: node.cost }
+}

@@ -1,0 +1,53 @@
+import ./cellar { Liters }
+import ./samples { Sketch, cellar_of, merlot, pump, syrah, white }
+
+const test_effort = 300_000
+
+// Returns each day's steps, once they've passed the audit.
+fn plan(cellar: Cellar) -> List<List<Step>>? {
+  :found(proposal) = run(cellar, test_effort) else return none
+  expect audit.check(cellar, proposal.days) succeeds
+  proposal.days
+}
+
+test "a cellar that's ready needs no work" {
+  expect plan(cellar_of([(1000, :filled(merlot, 900)), (500, :clean)])) == []
+}
+
+test "a half-empty tank goes into smaller ones that it fills" {
+  cellar = cellar_of([(2000, :filled(merlot, 1400)), (1000, :clean), (800, :clean), (500, :clean)])
+  expect plan(cellar) == [[pump(0, 1, 950), pump(0, 3, 450), :wash(0)]]
+}
+
+test "a wine that fits no other tank is racked out and back on one day" {
+  cellar = cellar_of([(1000, :on_sediment(merlot, 950, 50)), (3000, :clean)])
+  expect plan(cellar) == [[pump(0, 1, 950), :drain(0), :wash(0), pump(1, 0, 950), :wash(1)]]
+}
+
+test "two wines swap tanks through a third" {
+  var cellar = cellar_of([(600, :filled(merlot, 500)), (550, :filled(syrah, 540)), (5000, :clean)])
+  days = plan(cellar) else panic("there's a plan")
+  expect audit.check(cellar, days).end[..2] == [:filled(syrah, 540), :filled(merlot, 500)]
+
+  cellar.liters_per_day = 1539
+  expect plan(cellar) is none
+}
+
+test "one empty tank is passed down a row of wines, a day for each" {
+  lees = [merlot, syrah, white].map(wine => (Liters(1500), Contents.on_sediment(wine, 1400, 50)))
+  days = plan(cellar_of(lees + [(1500, :clean)])) else panic("there's a plan")
+  expect days.map(day => liters_pumped(day)) == [1400, 1400, 1400]
+  expect plan(cellar_of(lees + lees[..1] + [(1500, :clean)])) is none
+}
+
+test "a wine that's fine where it is moves, to free a tank for the harvest" {
+  tanks = cellar_of([(2000, :filled(merlot, 1900)), (1000, :clean), (1000, :clean)])
+  expect plan(Cellar { ..tanks, room_needed: 2000 }) == []
+  expect plan(Cellar { ..tanks, room_needed: 2000, smallest_harvest_tank: 1500 })
+    == [[pump(0, 1, 1000), pump(0, 2, 900), :wash(0)]]
+}
+
+test "whatever is proposed passes the audit" (sketch: Sketch) {
+  cellar = sketch.cellar()
+  if run(cellar, 20_000) is :found(proposal) { expect audit.check(cellar, proposal.days) succeeds }
+}
