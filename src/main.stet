@@ -2,6 +2,8 @@ import cli
 import io
 import system
 import ./cellar_file
+import ./planner
+import ./report
 
 // Plans the transfers that rack a cellar's wines and clear room for the harvest.
 data Options {
@@ -12,6 +14,7 @@ Options is cli.Cli { file as "FILE" }
 
 table Exit    | code: u8 {
   planned     | 0
+  blocked     | 1
   bad_input   | 2
   output_lost | 3
 }
@@ -30,10 +33,14 @@ fn main() -> u8 {
   bytes = read_cellar_file(options.file) catch e { return report_error(:bad_input, "{e}") }
   cellar = cellar_file.parse(bytes) catch e { return report_error(:bad_input, e.text()) }
 
-  output = "The cellar has {cellar.tanks.size} tanks.\n"
+  (output, exit) = match planner.decide(cellar, planner.usual_effort(cellar)) {
+    :planned(plan) => (report.plan(cellar, plan), Exit.planned)
+    :not_found => ("No plan was found.\n", Exit.blocked)
+  }
+
   io.with_stdout(add => add(output)) catch e {
     return report_error(:output_lost, "the output is incomplete: {e}")
   }
 
-  Exit.planned.code
+  exit.code
 }

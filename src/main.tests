@@ -1,5 +1,5 @@
 // These tests run the real main on a simulated machine.
-import server/scenarios { CommandResult, run_command }
+import server/scenarios { CommandResult, run_command, write_file }
 
 fn with_tool(scene: fn()) { scenarios.run(main, autostart: false, scene) }
 
@@ -14,5 +14,36 @@ test "input that can't be used exits with 2, and prints no orders" with scenario
 
     expect run_command("").exit_code == 2
     expect run_command("--help").stdout.contains("usage")
+  })
+}
+
+const cooperative: [u8] = embed "../examples/cooperative.txt"
+const cooperative_orders: [u8] = embed "golden/cooperative.out"
+
+const settings = "start 2027-09-01\nharvest 2027-09-04\nmin-fill 90%\npump 2000\nwashes 2\n"
+
+fn run_on(lines: Str) -> CommandResult { run_command("-", input: settings + lines) }
+
+test "the example prints its work orders, the map and the accounts" with scenarios {
+  with_tool(() => {
+    write_file("cellar.txt", cooperative)
+    expect run_command("cellar.txt") == CommandResult { stdout: cooperative_orders.utf8_lossy() }
+  })
+}
+
+test "a cellar that's ready still gets its map" with scenarios {
+  with_tool(() => {
+    result = run_on("room 0\ntank A 1000 holds 999 Red")
+    expect result.exit_code == 0 and result.stdout.starts_with("There's no work to do.\n")
+    expect result.stdout.contains("  A     1,000 L  999 L  [######### ]   99%  Red\n")
+  })
+}
+
+test "a tank that there's no time to wash is marked on the map" with scenarios {
+  with_tool(() => {
+    tanks = List.filled_by(7, id => "tank T{id} {100 + id} dirty\n").join("")
+    result = run_on("room 0\n" + tanks)
+    expect result.stdout.contains("  T0    100 L         [          ]        empty, not washed\n")
+    expect result.stdout.count("ready for the harvest") == 6
   })
 }
