@@ -41,6 +41,16 @@ pub fn Stock.new(tanks: [Tank], ids: [TankId]) -> Stock {
 
 pub fn Stock.size(self) -> Size { @entries.size }
 
+pub fn Stock.one_of_each_kind(self) -> List<TankId> {
+  var ids = List<TankId>(), position: Size = 0
+  while @entries.get(position) is some(entry) {
+    ids.push(entry.id)
+    position = entry.next_kind
+  }
+
+  ids
+}
+
 // A depth-first search for combinations, which can be resumed.
 pub type Fits {
   entries: [Entry],

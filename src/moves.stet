@@ -1,9 +1,9 @@
 // Lists the moves that the search may try next. A move is a few steps that are all allowed, though
 // it may leave a tank below its minimum for a later move to put right.
-import ./cellar { Cellar, Contents, TankId, WineId }
+import ./cellar { Cellar, Contents, Liters, TankId, WineId }
 import ./combinations { Stock }
-import ./pool { Amounts, Pool }
-import ./steps { Step }
+import ./pool { Amounts, Pool, transfer_steps }
+import ./steps { Pump, Step }
 
 // A narrow search keeps to the likeliest moves, so that it can cope with a large cellar.
 pub table Breadth | fits_per_tank: Int | effort_per_fit: Int {
@@ -34,6 +34,15 @@ pub fn list(
     stock = Stock(cellar.tanks, usable.sorted_by(id => washing_rank(contents[id], wine)))
 
     if is_underfilled { moves.push(pool.regroup([], [])) }
+    targets = pool.members + stock.one_of_each_kind()
+    for source in pool.members {
+      is_oversize = contents[source].clear_liters() > cellar.liters_per_day
+      if choices.breadth is :narrow and not is_oversize { continue }
+      for target in targets {
+        add_part_transfers(cellar, contents, source, target, edit moves)
+      }
+    }
+
     for leaving in tanks_to_leave(pool.members, underfilled, choices.breadth) {
       for entering in tanks_to_enter(
         cellar,
@@ -49,6 +58,30 @@ pub fn list(
 
   moves.retain(move => not move.is_empty())
   moves
+}
+
+// Adds single pumps that stop when one of the tanks is empty, full or at its minimum, or when the
+// day is over. That's how a tank is emptied over several days, if its minimum allows it.
+fn add_part_transfers(
+  cellar: Cellar,
+  contents: [Contents],
+  source: TankId,
+  target: TankId,
+  edit moves: List<List<Step>>,
+) {
+  most = min(
+    min(contents[source].clear_liters(), cellar.liters_per_day),
+    cellar.tanks[target].headroom(contents[target]),
+  )
+
+  if source == target or most == 0 { return }
+  var amounts: List<Int> = [most]
+  amounts.push_unique(min(most, cellar.tanks[source].surplus(contents[source])))
+  amounts.push_unique(min(most, cellar.tanks[target].shortfall(contents[target])))
+  for liters in amounts {
+    if liters == 0 { continue }
+    moves.push(transfer_steps(contents, [Pump { source, target, liters: Liters(liters) }]))
+  }
 }
 
 // Of two tanks that are otherwise alike, the one with the lower rank is filled.

@@ -6,10 +6,16 @@ fn moves_in(cellar: Cellar, choices: Choices) -> List<List<Step>> {
   list(cellar, cellar.start, choices, edit effort)
 }
 
-test "a wine may go to tanks that fit it, or wait in one that's too large" {
+test "a wine may go to tanks that fit it, wait in one that's too large, or move in part" {
   cellar = cellar_of([(1000, :filled(merlot, 1000)), (500, :clean), (500, :clean), (3000, :clean)])
-  expect moves_in(cellar, Choices { breadth: :wide })
-    == [[pump(0, 1, 500), pump(0, 2, 500)], [pump(0, 3, 1000)]]
+  whole: List<List<Step>> = [[pump(0, 1, 500), pump(0, 2, 500)], [pump(0, 3, 1000)]]
+  parts: List<List<Step>> = [
+    [pump(0, 3, 100)],
+    [pump(0, 1, 100)],
+    [pump(0, 1, 450)],
+    [pump(0, 1, 500)],
+  ]
+  expect Set.of(moves_in(cellar, Choices { breadth: :wide })) == Set.of(whole + parts)
 }
 
 test "a focus only holds back the wines that could stay where they are" {

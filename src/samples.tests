@@ -1,4 +1,5 @@
 // Cellars and steps for the other tests.
+import random
 import time
 import ./cellar { Blend, Cellar, Contents, Liters, Tank, TankId }
 import ./steps { Pump, Step }
@@ -62,5 +63,33 @@ pub fn Sketch.cellar(self) -> Cellar {
     room_needed: @room else 0,
     liters_per_day: @liters_per_day * 3,
     washes_per_day: @washes + 1,
+  }
+}
+
+// A crowded cellar of three to five tiny tanks. Unlike a generated Sketch, it's seldom trivial.
+pub fn tiny_cellar(seed: Int) -> Cellar {
+  var rng = random.new(seed), tanks = List<Tank>(), start = List<Contents>()
+  for id in 0..3 + rng.below(3) {
+    capacity = 2 + rng.below(8)
+    minimum = if rng.below(8) == 0 { 0 } else { capacity - rng.below(3) }
+    level = if rng.below(5) == 0 { 1 + rng.below(capacity) } else { capacity - rng.below(2) }
+    loss = rng.below(min(level, 2))
+    tanks.push(Tank { name: "T{id}", capacity, minimum })
+    start.push(match rng.below(8) {
+      0 | 1 => :clean
+      2 => :dirty(none)
+      3 | 4 => :on_sediment(rng.below(3), level - loss, loss)
+      else => :filled(rng.below(3), level)
+    })
+  }
+
+  Cellar {
+    ..cellar_of([]),
+    tanks,
+    start,
+    room_needed: rng.below(10),
+    smallest_harvest_tank: rng.below(6),
+    liters_per_day: 4 + rng.below(18),
+    washes_per_day: 1 + rng.below(2),
   }
 }

@@ -51,3 +51,11 @@ test "whatever is proposed passes the audit" (sketch: Sketch) {
   cellar = sketch.cellar()
   if run(cellar, 20_000) is :found(proposal) { expect audit.check(cellar, proposal.days) succeeds }
 }
+
+test "a tank with a floating lid is racked over several days" {
+  var cellar = cellar_of([(5000, :on_sediment(merlot, 4900, 100)), (5000, :clean)])
+  expect plan(cellar) is none
+
+  for edit tank in cellar.tanks { tank.minimum = 500 }
+  expect plan(cellar)?.map(day => liters_pumped(day)) == [2000, 2000, 900]
+}
