@@ -47,3 +47,24 @@ test "a tank that there's no time to wash is marked on the map" with scenarios {
     expect result.stdout.count("ready for the harvest") == 6
   })
 }
+
+const remnants = "room 0\ntank A 1000 holds 600 Merlot\ntank B 1000 holds 350 Syrah\n"
+
+test "two remnants share a tank, but only if their blend is approved" with scenarios {
+  with_tool(() => {
+    result = run_on(remnants + "blend Rouge of Merlot Syrah")
+    expect result.exit_code == 0
+    expect result.stdout.contains("1.  Blend  B -> A  350 L  Syrah into Merlot, making Rouge")
+    expect result.stdout.ends_with("""
+        Merlot         600 L              -600 L         0 L
+        Syrah          350 L              -350 L         0 L
+        Rouge            0 L              +950 L       950 L
+        Total          950 L                           950 L
+
+      """)
+
+    expect run_on(remnants).exit_code == 1
+    expect run_on(remnants + "tank C 100 holds 100 Gamay\nblend Rouge of Merlot Gamay").exit_code
+      == 1
+  })
+}

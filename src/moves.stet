@@ -15,6 +15,7 @@ pub data Choices {
   breadth: Breadth,
   // If this is given, a wine with no underfilled tank may only move into these empty tanks.
   focus: List<TankId>? = none,
+  may_blend: Bool = false,
 }
 
 pub fn list(
@@ -39,7 +40,7 @@ pub fn list(
       is_oversize = contents[source].clear_liters() > cellar.liters_per_day
       if choices.breadth is :narrow and not is_oversize { continue }
       for target in targets {
-        add_part_transfers(cellar, contents, source, target, edit moves)
+        add_part_transfers(cellar, contents, source, target, none, edit moves)
       }
     }
 
@@ -56,8 +57,22 @@ pub fn list(
     }
   }
 
+  if choices.may_blend { add_blends(cellar, contents, edit moves) }
   moves.retain(move => not move.is_empty())
   moves
+}
+
+fn add_blends(cellar: Cellar, contents: [Contents], edit moves: List<List<Step>>) {
+  for blend in cellar.blends {
+    members =
+      cellar.tank_ids().filter(id => contents[id].wine() is some(wine) and blend.allows(wine))
+    for source in members {
+      for target in members {
+        if contents[source].wine() == contents[target].wine() { continue }
+        add_part_transfers(cellar, contents, source, target, blend.wine, edit moves)
+      }
+    }
+  }
 }
 
 // Adds single pumps that stop when one of the tanks is empty, full or at its minimum, or when the
@@ -67,6 +82,7 @@ fn add_part_transfers(
   contents: [Contents],
   source: TankId,
   target: TankId,
+  blend: WineId?,
   edit moves: List<List<Step>>,
 ) {
   most = min(
@@ -80,7 +96,7 @@ fn add_part_transfers(
   amounts.push_unique(min(most, cellar.tanks[target].shortfall(contents[target])))
   for liters in amounts {
     if liters == 0 { continue }
-    moves.push(transfer_steps(contents, [Pump { source, target, liters: Liters(liters) }]))
+    moves.push(transfer_steps(contents, [Pump { source, target, liters: Liters(liters), blend }]))
   }
 }
 

@@ -25,7 +25,7 @@ test "a focus only holds back the wines that could stay where they are" {
 
 test "every move can be carried out" (sketch: samples.Sketch, breadth: Breadth) {
   cellar = sketch.cellar()
-  for move in moves_in(cellar, Choices { breadth }) {
+  for move in moves_in(cellar, Choices { breadth, may_blend: true }) {
     var tanks = copy cellar.start
     for step in move { expect steps.apply(cellar, edit tanks, step) succeeds }
   }

@@ -1,7 +1,7 @@
 // Decides what the cellar master is told: a plan that has passed the audit, or what blocked one.
 import ./audit { Plan }
 import ./cellar { Cellar }
-import ./search { Proposal }
+import ./search { Outcome, Proposal }
 
 pub type Verdict = planned(Plan) | not_found
 
@@ -9,9 +9,19 @@ pub type Verdict = planned(Plan) | not_found
 pub fn usual_effort(cellar: Cellar) -> Int { 200_000_000 + 5_000 * cellar.tanks.size.pow(2) }
 
 pub fn decide(cellar: Cellar, effort: Int) -> Verdict {
-  match search.run(cellar, effort) {
+  match search_blending_last(cellar, effort) {
     :found(proposal) => :planned(audited(cellar, proposal))
     :stuck(_) => :not_found
+  }
+}
+
+// Blending can't be undone, so it's only tried when the wines can't be kept apart.
+fn search_blending_last(cellar: Cellar, effort: Int) -> Outcome {
+  unblended = search.run(Cellar { ..cellar, blends: [] }, effort)
+  if unblended is :found(_) or cellar.blends.is_empty() {
+    unblended
+  } else {
+    search.run(cellar, effort)
   }
 }
 

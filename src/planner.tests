@@ -1,5 +1,5 @@
 import ./model
-import ./samples { tiny_cellar }
+import ./samples { house_red, tiny_cellar }
 
 const test_effort = 3_000_000
 
@@ -8,11 +8,25 @@ test "in tiny cellars, it finds a plan exactly when trying everything does" {
   set_time_limit(120s)
   var plans = 0
   for seed in 0..400 {
-    cellar = Cellar { ..tiny_cellar(seed), blends: [] }
+    cellar = tiny_cellar(seed)
     is_planned = decide(cellar, test_effort) is :planned(_)
     expect (seed, is_planned) == (seed, model.has_plan(cellar))
     if is_planned { plans += 1 }
   }
 
   expect 100 < plans < 300
+}
+
+test "it never blends when the wines can be kept apart" {
+  set_time_limit(120s)
+  var blended_plans = 0
+  for seed in 0..400 {
+    cellar = tiny_cellar(seed)
+    :planned(plan) = decide(cellar, test_effort) else continue
+    if not plan.end.any(each => each.wine() == house_red) { continue }
+    expect not model.has_plan(Cellar { ..cellar, blends: [] })
+    blended_plans += 1
+  }
+
+  expect blended_plans > 5
 }

@@ -2,7 +2,7 @@
 import time
 import unicode
 import ./audit { Plan }
-import ./cellar { Cellar, Contents, Tank }
+import ./cellar { Cellar, Contents, Tank, TankId, WineId }
 import ./steps { Pump, Step }
 
 pub fn liters(amount: Int) -> Text { "{amount.with_commas()} L" }
@@ -52,7 +52,7 @@ fn Walk.work_order(edit self, date: time.Date, day: [Step]) -> Text {
     + indented_table(rows, [:right, :left, :left, :right])
 }
 
-fn Walk.wine_in(self, tank: Size) -> Size {
+fn Walk.wine_in(self, tank: TankId) -> WineId {
   @contents[tank].wine() else panic("the plan was audited, so the tank has wine in it")
 }
 
@@ -72,7 +72,7 @@ fn Walk.take_step(edit self, step: Step) -> List<Text> {
   cells
 }
 
-fn Walk.pump_order(self, pump: Pump) -> List<Text> {
+fn Walk.pump_order(edit self, pump: Pump) -> List<Text> {
   (source, target) = (@cellar.tanks[pump.source].name[..], @cellar.tanks[pump.target].name[..])
   is_racking = @contents[pump.source].needs_racking()
   left = @contents[pump.source].clear_liters() - pump.liters
@@ -84,13 +84,28 @@ fn Walk.pump_order(self, pump: Pump) -> List<Text> {
     "empty"
   }
 
+  var action = if is_racking { "Rack" } else { "Pump" }
+  wine = @wine_in(pump.source)
+  var description = copy @cellar.wines[wine]
+  if pump.blend is some(mix) and @contents[pump.target].wine() is some(held) and held != wine {
+    action = "Blend"
+    description += " into {@cellar.wines[held]}, making {@cellar.wines[mix]}"
+    @record_blending(wine, mix, pump.liters)
+    @record_blending(held, mix, @contents[pump.target].level())
+  }
+
   [
-    if is_racking { "Rack" } else { "Pump" },
+    action,
     "{source} -> {target}",
     liters(pump.liters),
-    @cellar.wines[@wine_in(pump.source)],
+    description,
     "{source} {source_after}, {target} up to {liters(@contents[pump.target].level() + pump.liters)}",
   ]
+}
+
+fn Walk.record_blending(edit self, part: WineId, mix: WineId, amount: Int) {
+  @accounts[part].blended -= amount
+  @accounts[mix].blended += amount
 }
 
 fn final_map(cellar: Cellar, contents: [Contents]) -> Text {

@@ -17,6 +17,7 @@ pub type Outcome = found(Proposal) | stuck(closest: List<Contents>)
 const racking_weight = 64
 const room_weight = 32
 const underfill_weight = 48
+const blending_weight = 24
 
 data Pass { width: Size, breadth: Breadth, patience: Int }  // It ends after that many idle moves.
 
@@ -31,6 +32,10 @@ const passes: List<Pass> = [
 
 // Once there's a plan, wider beams than this aren't worth waiting for.
 const widest_for_polish = 32
+
+// A plan that needs one blend shouldn't make others just because they're a shortcut. But sometimes
+// it's too late to blend by the time that the search is stuck.
+type Blending = when_stuck | freely
 
 // Each lane has a beam of its own, so that a job can get worse before it gets better.
 type Lane =
@@ -70,7 +75,12 @@ pub fn run(cellar: Cellar, effort: Int) -> Outcome {
 
   for pass in passes {
     if best is not none and pass.width > widest_for_polish { break }
-    found = search.run_pass(root, pass) else continue
+    var attempt = search.run_pass(root, pass, :when_stuck)
+    if attempt is none and not cellar.blends.is_empty() {
+      attempt = search.run_pass(root, pass, :freely)
+    }
+
+    found = attempt else continue
     if best is none { search.effort = min(search.effort, effort / 4) }
     if best is not some(earlier) or found.cost < earlier.cost { best = found }
   }
@@ -78,24 +88,38 @@ pub fn run(cellar: Cellar, effort: Int) -> Outcome {
   if best is some(proposal) { :found(proposal) } else { :stuck(search.closest.contents) }
 }
 
-fn Search.run_pass(edit self, root: Node, pass: Pass) -> Proposal? {
-  @seen_layouts = Set.of([root.progress.layout])
-  @seen_outlooks = Set.of([root.progress.outlook()])
-  var beam: List<Node> = [root], record = @standing(root), idle_moves = 0
+fn Search.run_pass(edit self, root: Node, pass: Pass, blending: Blending) -> Proposal? {
+  var beam = @start_from(root), leader = copy root, idle_moves = 0, may_blend = blending is :freely
   loop {
     finished = beam.filter_map(node => @finish(node))
     if finished.min_by(proposal => proposal.cost) is some(cheapest) { return cheapest }
-    if beam.is_empty() or idle_moves == pass.patience or @effort <= 0 { return none }
+    if @effort <= 0 { return none }
+    if beam.is_empty() or idle_moves == pass.patience {
+      if may_blend or @cellar.blends.is_empty() { return none }
+      beam = @start_from(leader)
+      idle_moves = 0
+      may_blend = true
+    }
 
-    beam = @advance(beam, pass)
+    beam = @advance(beam, pass, may_blend)
     idle_moves += 1
     for node in beam {
-      if node.lane is :job_begun | :job_continued or @standing(node) >= record { continue }
-      record = @standing(node)
+      if node.lane is :job_begun | :job_continued or @standing(node) >= @standing(leader) {
+        continue
+      }
+
+      leader = node
       idle_moves = 0
-      if record < @standing(@closest) { @closest = node }
+      may_blend = blending is :freely
+      if @standing(leader) < @standing(@closest) { @closest = leader }
     }
   }
+}
+
+fn Search.start_from(edit self, node: Node) -> List<Node> {
+  @seen_layouts = Set.of([node.progress.layout])
+  @seen_outlooks = Set.of([node.progress.outlook()])
+  [node]
 }
 
 // The lower it is, the nearer the node is to a plan.
@@ -126,11 +150,11 @@ fn next_lane(lane: Lane, progress: Progress) -> Lane {
   }
 }
 
-fn Search.advance(edit self, beam: [Node], pass: Pass) -> List<Node> {
+fn Search.advance(edit self, beam: [Node], pass: Pass, may_blend: Bool) -> List<Node> {
   var lanes = List.filled(Lane.all.size, List<Candidate>())
   for parent, node in beam {
     if @effort <= 0 { break }
-    for candidate in take @candidates(parent, node, pass.breadth) {
+    for candidate in take @candidates(parent, node, pass.breadth, may_blend) {
       lanes[Int(next_lane(node.lane, candidate.progress))].push(candidate)
     }
   }
@@ -144,8 +168,14 @@ fn Search.advance(edit self, beam: [Node], pass: Pass) -> List<Node> {
   next
 }
 
-fn Search.candidates(edit self, parent: Size, node: Node, breadth: Breadth) -> List<Candidate> {
-  var choices = Choices { breadth }
+fn Search.candidates(
+  edit self,
+  parent: Size,
+  node: Node,
+  breadth: Breadth,
+  may_blend: Bool,
+) -> List<Candidate> {
+  var choices = Choices { breadth, may_blend }
   if breadth is :narrow and node.lane is :job_begun | :job_continued {
     choices.focus = node.open_job.flat_map(step => step.tanks())
   }
@@ -161,7 +191,8 @@ fn Search.candidates(edit self, parent: Size, node: Node, breadth: Breadth) -> L
     if liters + progress.liters_to_settle.ceil_div(2) > liters_left { continue }
     if @seen_layouts.has(progress.layout) { continue }
 
-    cost = node.cost + liters + move.size * @step_cost()
+    blended = liters_blended(node.contents, move)
+    cost = node.cost + liters + move.size * @step_cost() + blending_weight * blended
     score = cost + @work_left(progress, next_lane(node.lane, progress))
     found.push(Candidate { parent, move, progress, cost, score })
   }
@@ -170,6 +201,16 @@ fn Search.candidates(edit self, parent: Size, node: Node, breadth: Breadth) -> L
 }
 
 fn liters_pumped(job: [Step]) -> Int { job.sum(step => Int(step.liters_pumped())) }
+
+// The liters that become a blend. A move that blends has no other pump.
+fn liters_blended(contents: [Contents], move: [Step]) -> Int {
+  move.sum(step => {
+    :pump(pump) = step else return 0
+    mix = pump.blend else return 0
+    (if contents[pump.source].wine() == mix { 0 } else { Int(pump.liters) })
+      + (if contents[pump.target].wine() == mix { 0 } else { contents[pump.target].level() })
+  })
+}
 
 fn make_move(cellar: Cellar, edit contents: [Contents], move: [Step]) {
   for step in move {

@@ -1,5 +1,5 @@
 import ./cellar { Liters }
-import ./samples { Sketch, cellar_of, merlot, pump, syrah, white }
+import ./samples { Sketch, cellar_of, house_red, merlot, pump, syrah, white }
 
 const test_effort = 300_000
 
@@ -25,12 +25,11 @@ test "a wine that fits no other tank is racked out and back on one day" {
 }
 
 test "two wines swap tanks through a third" {
-  var cellar = cellar_of([(600, :filled(merlot, 500)), (550, :filled(syrah, 540)), (5000, :clean)])
+  cellar = cellar_of([(600, :filled(merlot, 500)), (550, :filled(syrah, 540)), (5000, :clean)])
   days = plan(cellar) else panic("there's a plan")
   expect audit.check(cellar, days).end[..2] == [:filled(syrah, 540), :filled(merlot, 500)]
 
-  cellar.liters_per_day = 1539
-  expect plan(cellar) is none
+  expect plan(Cellar { ..cellar, liters_per_day: 1539, blends: [] }) is none
 }
 
 test "one empty tank is passed down a row of wines, a day for each" {
@@ -58,4 +57,17 @@ test "a tank with a floating lid is racked over several days" {
 
   for edit tank in cellar.tanks { tank.minimum = 500 }
   expect plan(cellar)?.map(day => liters_pumped(day)) == [2000, 2000, 900]
+}
+
+test "a plan that needs one blend doesn't take another as a shortcut" {
+  cellar = cellar_of([
+    (600, :filled(merlot, 500)),
+    (550, :filled(syrah, 540)),
+    (5000, :clean),
+    (100, :filled(merlot, 5)),
+    (100, :filled(syrah, 88)),
+  ])
+  days = plan(cellar) else panic("there's a plan")
+  end = audit.check(cellar, days).end
+  expect end.sum(each => if each.wine() == house_red { each.level() } else { 0 }) <= 100
 }
