@@ -1,0 +1,161 @@
+// Looks for reasons why no plan can exist. Each one is something that every plan would need, so a
+// reason is certain, but finding none doesn't mean that there's a plan.
+import ./cellar { Cellar, Tank, TankId, WineId }
+import ./combinations { Stock }
+
+// Wines that blends connect, and their liters once they're all racked. Most are a single wine. It's
+// generous to treat the others as one wine, which is the safe side to err on.
+pub data Lot { wines: List<WineId>, liters: Int }
+
+pub type Blocker =
+  | too_little_space(most: Int)
+  | too_much_to_rack(liters: Int)
+  | too_large_to_rack(tank: TankId, liters: Int)  // They'd all have to move on one day.
+  | too_far_to_settle(tank: TankId, liters: Int)
+  | nowhere_to_rack(tank: TankId)
+  | no_combination(lot: Lot, nearest_fits: List<Int>)
+  | no_layout
+  | no_layout_with_room
+
+pub fn find(cellar: Cellar, effort: Int) -> List<Blocker> {
+  lots = lots_of(cellar)
+  pumping_blockers(cellar)
+    + racking_blockers(cellar, lots, effort)
+    + layout_blockers(cellar, lots, effort)
+}
+
+// Largest first, since those have the fewest combinations to choose from.
+fn lots_of(cellar: Cellar) -> List<Lot> {
+  var lot_of = List.filled_by(cellar.wines.size, wine => wine)
+  for blend in cellar.blends {
+    joined = blend.parts.map(part => lot_of[part])
+    leader = lot_of[blend.wine]
+    for edit lot in lot_of {
+      if joined.has(lot) { lot = leader }
+    }
+  }
+
+  var lots = Map<Int, Lot>()
+  for contents in cellar.start {
+    wine = contents.wine() else continue
+    edit lot = lots.get_or_insert(lot_of[wine], Lot { wines: [], liters: 0 })
+    lot.wines.push_unique(wine)
+    lot.liters += contents.clear_liters()
+  }
+
+  lots.values().sorted_by(lot => -lot.liters)
+}
+
+fn pumping_blockers(cellar: Cellar) -> List<Blocker> {
+  var found = List<Blocker>(), to_rack = 0
+  for id, tank in cellar.tanks {
+    contents = cellar.start[id]
+    if contents.needs_racking() {
+      to_rack += contents.clear_liters()
+
+      // On the last day of its racking, the tank goes from its minimum or more to empty.
+      last_day = min(contents.level(), tank.minimum) - contents.sediment()
+      if last_day > cellar.liters_per_day { found.push(:too_large_to_rack(id, last_day)) }
+    } else if not tank.keeps(contents) {
+      least = min(tank.shortfall(contents), contents.level())
+      if least > cellar.liters_per_day { found.push(:too_far_to_settle(id, least)) }
+    }
+  }
+
+  if to_rack > cellar.liters_per_day * cellar.workdays.size {
+    found.push(:too_much_to_rack(to_rack))
+  }
+
+  found
+}
+
+// When a tank is drained, all the wine is in the others, though they needn't be well filled.
+fn racking_blockers(cellar: Cellar, lots: [Lot], effort: Int) -> List<Blocker> {
+  daytime = Cellar {
+    ..cellar,
+    tanks: cellar.tanks.map(tank => Tank { ..tank, minimum: 0 }),
+    room_needed: 0,
+  }
+
+  racked = cellar.tank_ids().filter(id => cellar.start[id].needs_racking())
+  racked.filter_map(tank => {
+    others = cellar.tank_ids().filter(id => id != tank)
+    if has_no_layout(daytime, lots, others, effort / racked.size) {
+      Blocker.nowhere_to_rack(tank)
+    } else {
+      none
+    }
+  })
+}
+
+// These get more general as they go, and the later ones would only repeat the earlier ones.
+fn layout_blockers(cellar: Cellar, lots: [Lot], effort: Int) -> List<Blocker> {
+  var found = List<Blocker>()
+  ids = cellar.tank_ids()
+  air = cellar.tanks.sum(tank => Int(tank.capacity)) - lots.sum(lot => lot.liters)
+  most = min(air, cellar.tanks.sum(tank => Int(cellar.room_in(tank))))
+  if most < cellar.room_needed { found.push(:too_little_space(most)) }
+
+  stock = Stock(cellar.tanks, ids)
+  for lot in lots {
+    var left = effort / lots.size
+    if not has_fit(stock, lot.liters, lot.liters, edit left) and left > 0 {
+      found.push(:no_combination(lot, nearest_fits(cellar, stock, lot.liters, effort / lots.size)))
+    }
+  }
+
+  if not found.is_empty() { return found }
+  if has_no_layout(Cellar { ..cellar, room_needed: 0 }, lots, ids, effort) { return [:no_layout] }
+  if has_no_layout(cellar, lots, ids, effort) { [:no_layout_with_room] } else { [] }
+}
+
+fn has_fit(stock: Stock, liters: Int, available: Int, edit effort: Int) -> Bool {
+  var fits = stock.fits(liters, available)
+  fits.next(edit effort) is not none
+}
+
+// Returns the nearest amounts below and above `liters` that do fit, or nothing if that takes too
+// long.
+fn nearest_fits(cellar: Cellar, stock: Stock, liters: Int, effort: Int) -> List<Int> {
+  var left = effort
+  total = cellar.tanks.sum(tank => Int(tank.capacity))
+  below = first_where(1, liters, amount => not has_fit(stock, amount, liters, edit left)) - 1
+  above = first_where(liters, total, amount => has_fit(stock, liters, amount, edit left))
+  if left <= 0 { [] } else if below == 0 { [above] } else { [below, above] }
+}
+
+// A binary search from `low` to `high`. The test holds for `high`, and for all after the answer.
+fn first_where(low: Int, high: Int, holds: fn(Int) -> Bool) -> Int {
+  var first = low, last = high
+  while first < last {
+    middle = first + (last - first) / 2
+    if holds(middle) { last = middle } else { first = middle + 1 }
+  }
+
+  first
+}
+
+// It's only true if every way was tried before the effort ran out.
+fn has_no_layout(cellar: Cellar, lots: [Lot], free: [TankId], effort: Int) -> Bool {
+  var left = effort
+  not finds_layout(cellar, lots, free, edit left) and left > 0
+}
+
+// Gives each lot some of the free tanks, and leaves room for the harvest in the rest.
+fn finds_layout(cellar: Cellar, lots: [Lot], free: [TankId], edit effort: Int) -> Bool {
+  effort -= 10 * free.size
+  air = free.sum(id => Int(cellar.tanks[id].capacity)) - lots.sum(lot => lot.liters)
+  room = free.sum(id => Int(cellar.room_in(cellar.tanks[id])))
+  if min(air, room) < cellar.room_needed { return false }
+  lot = lots.first() else return true
+
+  stock = Stock(cellar.tanks, free)
+  var fits = stock.fits(lot.liters, lot.liters)
+  while fits.next(edit effort) is some(taken) {
+    if finds_layout(cellar, lots[1..], free.filter(id => not taken.has(id)), edit effort) {
+      return true
+    }
+  }
+
+  false
+}
