@@ -47,11 +47,9 @@ fn work_day(cellar: Cellar, edit tanks: [Contents], day: [Step]) {
     meets_minimums(cellar, tanks) and is_within_limits(cellar, day)
   }
 
-  if day.sum(step => Int(step.liters_pumped())) > cellar.liters_per_day {
-    fail Breach.too_much_pumping
-  }
+  if steps.liters_pumped(day) > cellar.liters_per_day { fail Breach.too_much_pumping }
 
-  if day.count(step => step is :wash(_)) > cellar.washes_per_day { fail Breach.too_much_washing }
+  if steps.wash_count(day) > cellar.washes_per_day { fail Breach.too_much_washing }
 
   for step in day { steps.apply(cellar, edit tanks, step) }
   check_minimums(cellar, tanks)

@@ -2,6 +2,7 @@ import cli
 import io
 import system
 import ./cellar_file
+import ./explain
 import ./planner
 import ./report
 
@@ -35,7 +36,8 @@ fn main() -> u8 {
 
   (output, exit) = match planner.decide(cellar, planner.usual_effort(cellar)) {
     :planned(plan) => (report.plan(cellar, plan), Exit.planned)
-    :not_found => ("No plan was found.\n", Exit.blocked)
+    :impossible(reasons) => (explain.impossible(cellar, reasons), Exit.blocked)
+    :not_found(closest, remedy) => (explain.not_found(cellar, closest, remedy), Exit.blocked)
   }
 
   io.with_stdout(add => add(output)) catch e {

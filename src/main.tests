@@ -68,3 +68,61 @@ test "two remnants share a tank, but only if their blend is approved" with scena
       == 1
   })
 }
+
+fn blocked(lines: [Str]) -> CommandResult {
+  CommandResult { exit_code: 1, stdout: lines.join("\n") + "\n" }
+}
+
+test "an impossible job lists each reason" with scenarios {
+  with_tool(() => {
+    expect run_on("room 5000\ntank A 9000 holds 7000 Red\nrack A loss 100") == blocked([
+      "No plan is possible.",
+      "  - Racking A means pumping at least 6,900 L on one day, and the limit is 2,000 L.",
+      "  - There are 6,900 L to rack, but only 3 working days at 2,000 L a day.",
+      "  - A has to be racked, but the other tanks can't hold all the wines meanwhile.",
+      "  - The harvest needs 5,000 L, but at most 2,100 L can be freed for it.",
+      "  - No combination of tanks holds the 6,900 L of Red at their minimum fill. It would take 8,100 L.",
+    ])
+    expect run_on("room 0\ntank A 9000 holds 4000 Red\ntank B 3000") == blocked([
+      "No plan is possible.",
+      "  - A is below its minimum. To top it up or empty it by the first night means pumping at least 4,000 L, and the limit is 2,000 L.",
+      "  - No combination of tanks holds the 4,000 L of Red at their minimum fill. It would take 3,000 L or 8,100 L.",
+    ])
+    expect run_on("room 0\ntank A 500 holds 480 Red\ntank B 900 holds 480 White").stdout
+      .contains("there aren't enough of those for all the wines at once")
+    expect run_on("room 101\ntank A 500 holds 480 Red\ntank B 100").stdout.contains(
+      "No layout gives every wine tanks at their minimum fill, and leaves 101 L for the harvest."
+    )
+  })
+}
+
+const gave_up = "No plan was found, though one may exist. In the closest attempt:"
+
+test "a search that fails says how close it came, and what would help" with scenarios {
+  with_tool(() => {
+    row = List.filled_by(4, id => "tank T{id} 1500 holds 1450 W{id}\nrack T{id} loss 50\n").join("")
+    expect run_on("room 0\ntank E 1500\n" + row) == blocked([
+      gave_up,
+      "  - T3 still has 1,450 L of W3 on its sediment.",
+      "There is a plan with 4 working days, in place of 3.",
+    ])
+    expect run_on("room 700\n" + List.filled_by(7, id => "tank T{id} 100 dirty\n").join(""))
+      == blocked([
+        gave_up,
+        "  - The tanks for the harvest are empty, but aren't all washed in time.",
+        "There is a plan with 4 working days, in place of 3.",
+      ])
+    expect run_on("room 0\ntank A 1500 holds 1500 Red\ntank B 9000\nrack A loss 0") == blocked([
+      gave_up,
+      "  - A still has 1,500 L of Red on its sediment.",
+      "There is a plan with 3,000 L and 2 washes a day.",
+    ])
+    expect run_on("room 0\ntank A 600 holds 500 Red\ntank B 550 holds 540 White") == blocked([
+      gave_up,
+      "  - A has 500 L of Red on the first night, and its minimum is 540 L.",
+      "More days or higher daily limits didn't help. Another empty tank or a blend might.",
+    ])
+    expect run_on("room 3000 min-tank 3000\ntank A 3000 holds 2900 Red\ntank B 2900").stdout
+      .contains("  - The harvest has 0 L of the 3,000 L that it needs.\n")
+  })
+}

@@ -1,30 +1,94 @@
 // Decides what the cellar master is told: a plan that has passed the audit, or what blocked one.
 import ./audit { Plan }
-import ./cellar { Cellar }
+import ./blockers { Blocker }
+import ./cellar { Cellar, Contents, Liters, max_liters }
 import ./search { Outcome, Proposal }
+import ./steps { Step }
 
-pub type Verdict = planned(Plan) | not_found
+pub type Verdict =
+  | planned(Plan)
+  | impossible(List<Blocker>)
+  | not_found(closest: List<Contents>, remedy: Remedy?)  // There may still be a plan.
+
+// A change with which the search did find a plan.
+pub type Remedy = more_days(workdays: Int) | higher_limits(liters: Int, washes: Int)
 
 // This is a few seconds of searching. A large cellar has more moves, and needs more of them.
 pub fn usual_effort(cellar: Cellar) -> Int { 200_000_000 + 5_000 * cellar.tanks.size.pow(2) }
 
 pub fn decide(cellar: Cellar, effort: Int) -> Verdict {
+  reasons = blockers.find(cellar, effort / 10)
+  if not reasons.is_empty() { return :impossible(reasons) }
+
   match search_blending_last(cellar, effort) {
     :found(proposal) => :planned(audited(cellar, proposal))
-    :stuck(_) => :not_found
+    :stuck(closest) => look_for_remedy(cellar, closest, effort / 4)
   }
 }
 
 // Blending can't be undone, so it's only tried when the wines can't be kept apart.
 fn search_blending_last(cellar: Cellar, effort: Int) -> Outcome {
   unblended = search.run(Cellar { ..cellar, blends: [] }, effort)
-  if unblended is :found(_) or cellar.blends.is_empty() {
-    unblended
-  } else {
-    search.run(cellar, effort)
-  }
+  if unblended is :found(_) or cellar.blends.is_empty() { return unblended }
+  search.run(cellar, effort)
 }
 
 fn audited(cellar: Cellar, proposal: Proposal) -> Plan {
   audit.check(cellar, proposal.days) catch breach { panic("the search broke a rule: {breach}") }
+}
+
+// Searches again with more days, and then with higher daily limits. By luck, that can turn up a
+// plan that doesn't need them after all.
+fn look_for_remedy(cellar: Cellar, closest: [Contents], effort: Int) -> Verdict {
+  for eased in [
+    with_more_days(cellar),
+    with_limits_times(cellar, 2),
+    with_limits_times(cellar, 8),
+  ] {
+    :found(proposal) = search.run(eased, effort) else continue
+    days = without_spare_days(eased, proposal.days)
+    return :planned(audit.check(cellar, days) catch _ {
+      return :not_found(closest, remedy_for(cellar, days))
+    })
+  }
+
+  :not_found(closest, none)
+}
+
+// Only the number of the extra days matters, and not their dates.
+fn with_more_days(cellar: Cellar) -> Cellar {
+  Cellar {
+    ..cellar,
+    workdays: cellar.workdays + List.filled(30 + 2 * cellar.tanks.size, cellar.harvest_day),
+  }
+}
+
+fn with_limits_times(cellar: Cellar, factor: Size) -> Cellar {
+  Cellar {
+    ..cellar,
+    liters_per_day: Liters(min(cellar.liters_per_day * factor, max_liters)),
+    washes_per_day: cellar.washes_per_day * factor,
+  }
+}
+
+// A plan may end with days that only wash tanks that nothing needs.
+fn without_spare_days(cellar: Cellar, take days: List<List<Step>>) -> List<List<Step>> {
+  while not days.is_empty() {
+    _ = audit.check(cellar, days[..days.size - 1]) catch _ { break }
+    days.truncate(days.size - 1)
+  }
+
+  days
+}
+
+fn remedy_for(cellar: Cellar, days: [List<Step>]) -> Remedy {
+  if days.size > cellar.workdays.size { return :more_days(days.size) }
+
+  var liters = Int(cellar.liters_per_day), washes = Int(cellar.washes_per_day)
+  for day in days {
+    liters = max(liters, steps.liters_pumped(day))
+    washes = max(washes, steps.wash_count(day))
+  }
+
+  :higher_limits(liters, washes)
 }

@@ -30,3 +30,23 @@ test "it never blends when the wines can be kept apart" {
 
   expect blended_plans > 5
 }
+
+test "a remedy that's offered really gives a plan" {
+  set_time_limit(120s)
+  var remedies = 0
+  for seed in 0..400 {
+    cellar = Cellar { ..tiny_cellar(seed), blends: [], workdays: [samples.september(1)] }
+    :not_found(_, some(remedy)) = decide(cellar, test_effort) else continue
+    remedies += 1
+    expect model.has_plan(match remedy {
+      :more_days(count) => Cellar { ..cellar, workdays: List.filled(count, cellar.harvest_day) }
+      :higher_limits(liters, washes) => Cellar {
+        ..cellar,
+        liters_per_day: liters,
+        washes_per_day: washes,
+      }
+    })
+  }
+
+  expect remedies > 5
+}

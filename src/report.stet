@@ -44,8 +44,8 @@ pub fn plan(cellar: Cellar, plan: Plan) -> Text {
 }
 
 fn Walk.work_order(edit self, date: time.Date, day: [Step]) -> Text {
-  pumped = liters(day.sum(step => Int(step.liters_pumped())))
-  washes = day.count(step => step is :wash(_)).with_noun("tank", "tanks")
+  pumped = liters(steps.liters_pumped(day))
+  washes = steps.wash_count(day).with_noun("tank", "tanks")
   var rows = List<List<Text>>()
   for position, step in day { rows.push(["{position + 1}."] + @take_step(step)) }
   "{day_name(date)}: pump {pumped}, wash {washes}\n"

@@ -5,7 +5,7 @@ import ./audit
 import ./cellar { Cellar, Contents }
 import ./moves { Breadth, Choices }
 import ./progress { Progress }
-import ./steps { Step }
+import ./steps { Step, liters_pumped }
 import ./timetable { Timetable }
 
 pub data Proposal { days: List<List<Step>>, cost: Int }
@@ -199,8 +199,6 @@ fn Search.candidates(
 
   found
 }
-
-fn liters_pumped(job: [Step]) -> Int { job.sum(step => Int(step.liters_pumped())) }
 
 // The liters that become a blend. A move that blends has no other pump.
 fn liters_blended(contents: [Contents], move: [Step]) -> Int {

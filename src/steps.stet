@@ -24,9 +24,11 @@ pub fn Step.tanks(self) -> List<TankId> {
   }
 }
 
-pub fn Step.liters_pumped(self) -> Liters {
-  if self is :pump(pump) { pump.liters } else { 0 }
+pub fn liters_pumped(steps: [Step]) -> Int {
+  steps.sum(step => if step is :pump(pump) { Int(pump.liters) } else { 0 })
 }
+
+pub fn wash_count(steps: [Step]) -> Int { steps.count(step => step is :wash(_)) }
 
 // The wine in the whole cellar, without its sediment.
 pub spec fn clear_total(tanks: [Contents]) -> Int { tanks.sum(each => Int(each.clear_liters())) }

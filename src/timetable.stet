@@ -43,7 +43,7 @@ pub fn Timetable.book(edit self, cellar: Cellar, job: [Step]) -> List<Size>? {
 // A tank that's already empty is washed on the first day that has a wash to spare, which leaves
 // later days for the tanks that can't be washed any sooner.
 fn Timetable.try_on(self, cellar: Cellar, job: [Step], day: Size) -> (List<Load>, List<Size>)? {
-  liters = job.sum(step => Int(step.liters_pumped()))
+  liters = steps.liters_pumped(job)
   if (@loads.get(day)?.liters else 0) + liters > cellar.liters_per_day { return none }
 
   var loads = copy @loads, days = List.filled(job.size, day)

@@ -1,0 +1,93 @@
+// Says what blocked the plan, and is clear about whether it's certain that there's none.
+import ./blockers { Blocker, Lot }
+import ./cellar { Cellar, Contents }
+import ./planner { Remedy }
+import ./report { liters }
+
+fn bullets(lines: [Text]) -> Text { lines.map(line => "  - {line}\n").join("") }
+
+pub fn impossible(cellar: Cellar, reasons: [Blocker]) -> Text {
+  "No plan is possible.\n" + bullets(reasons.map(reason => blocker(cellar, reason)))
+}
+
+fn blocker(cellar: Cellar, reason: Blocker) -> Text {
+  daily = liters(cellar.liters_per_day)
+  needed = liters(cellar.room_needed)
+  match reason {
+    :too_little_space(most) =>
+      "The harvest needs {needed}, but at most {liters(most)} can be freed for it."
+    :too_much_to_rack(amount) => "There are {liters(amount)} to rack, but only {workdays(cellar.workdays.size)} at {daily} a day."
+    :too_large_to_rack(tank, amount) =>
+      "Racking {cellar.tanks[tank].name} means pumping at least {liters(amount)} on one day, "
+        + "and the limit is {daily}."
+    :too_far_to_settle(tank, amount) =>
+      "{cellar.tanks[tank].name} is below its minimum. To top it up or empty it by the first night "
+        + "means pumping at least {liters(amount)}, and the limit is {daily}."
+    :nowhere_to_rack(tank) => "{cellar.tanks[tank].name} has to be racked, but the other tanks can't hold all the wines meanwhile."
+    :no_combination(lot, nearest) => no_combination(cellar, lot, nearest)
+    :no_layout =>
+      "Each wine fits some of the tanks at their minimum fill, but there aren't enough of those "
+        + "for all the wines at once."
+    :no_layout_with_room =>
+      "No layout gives every wine tanks at their minimum fill, and leaves {needed} for the harvest."
+  }
+}
+
+fn workdays(count: Int) -> Text { count.with_noun("working day", "working days") }
+
+fn no_combination(cellar: Cellar, lot: Lot, nearest: [Int]) -> Text {
+  names = lot.wines.map(wine => cellar.wines[wine]).join(" and ")
+  hint = if nearest.is_empty() {
+    ""
+  } else {
+    " It would take {nearest.map(amount => liters(amount)).join(" or ")}."
+  }
+
+  "No combination of tanks holds the {liters(lot.liters)} of {names} at their minimum fill.{hint}"
+}
+
+pub fn not_found(cellar: Cellar, closest: [Contents], remedy: Remedy?) -> Text {
+  advice = match remedy {
+    some(:more_days(count)) =>
+      "There is a plan with {workdays(count)}, in place of {cellar.workdays.size}."
+    some(:higher_limits(amount, washes)) =>
+      "There is a plan with {liters(amount)} and {washes.with_noun("wash", "washes")} a day."
+    none => "More days or higher daily limits didn't help. Another empty tank or a blend might."
+  }
+
+  "No plan was found, though one may exist. In the closest attempt:\n"
+    + bullets(unmet_needs(cellar, closest))
+    + "{advice}\n"
+}
+
+fn unmet_needs(cellar: Cellar, contents: [Contents]) -> List<Text> {
+  // The search goes no further until the first night is safe, so the rest would mean nothing.
+  underfilled = cellar.underfilled(contents)
+  if not underfilled.is_empty() {
+    return underfilled.map(id => {
+      "{cellar.tanks[id].name} has {holding(cellar, contents[id])} on the first night, "
+        + "and its minimum is {liters(cellar.tanks[id].minimum)}."
+    })
+  }
+
+  var needs = List<Text>(), room = 0
+  for id, tank in cellar.tanks {
+    if contents[id].is_empty() { room += cellar.room_in(tank) }
+    if contents[id].needs_racking() {
+      needs.push("{tank.name} still has {holding(cellar, contents[id])} on its sediment.")
+    }
+  }
+
+  if room < cellar.room_needed {
+    needs.push("The harvest has {liters(room)} of the {liters(cellar.room_needed)} that it needs.")
+  } else if needs.is_empty() {
+    needs.push("The tanks for the harvest are empty, but aren't all washed in time.")
+  }
+
+  needs
+}
+
+fn holding(cellar: Cellar, contents: Contents) -> Text {
+  wine = contents.wine() else panic("only a tank with wine in it has an unmet need")
+  "{liters(contents.level())} of {cellar.wines[wine]}"
+}
