@@ -5,10 +5,14 @@ import ./combinations { Stock }
 import ./pool { Amounts, Pool, transfer_steps }
 import ./steps { Pump, Step }
 
-// A narrow search keeps to the likeliest moves, so that it can cope with a large cellar.
-pub table Breadth | fits_per_tank: Int | effort_per_fit: Int {
-  narrow          | 1                  | 150
-  wide            | 4                  | 600
+pub type Count = Int where it >= 1
+
+// A narrow search keeps to the likeliest moves, so that it can cope with a large cellar. Even a
+// wide one has to leave some out, if a wine has dozens of tanks or there are dozens of empty ones.
+pub table Breadth | partners: Size | fits: Count | fits_per_tank: Size | buffers: Size
+    | effort_per_fit: Int {
+  narrow | 6  | 10 | 1 | 1  | 150
+  wide   | 16 | 40 | 4 | 20 | 600
 }
 
 pub data Choices {
@@ -18,86 +22,95 @@ pub data Choices {
   may_blend: Bool = false,
 }
 
-pub fn list(
+// Making and judging a step takes about as long as trying this many tanks for a combination.
+const effort_per_step = 20
+
+// Passes each move to `visit`, and stops early if the effort runs out.
+pub fn for_each(
   cellar: Cellar,
   contents: [Contents],
   choices: Choices,
   edit effort: Int,
-) -> List<List<Step>> {
-  var moves = List<List<Step>>()
+  visit: fn(List<Step>),
+) {
   empty = cellar.tank_ids().filter(id => contents[id].is_empty())
-  underfilled = cellar.underfilled(contents)
   for wine in Set.of(contents.filter_map(each => each.wine())) {
+    effort -= contents.size
     pool = Pool(cellar, contents, wine)
-    is_underfilled = pool.members.any(id => underfilled.has(id))
-    focus = if is_underfilled { none } else { choices.focus }
+    underfilled = Set.of(pool.members.filter(id => not cellar.tanks[id].keeps(contents[id])))
+    focus = if underfilled.is_empty() { choices.focus } else { none }
     usable = empty.filter(id => focus is not some(ids) or ids.has(id))
     stock = Stock(cellar.tanks, usable.sorted_by(id => washing_rank(contents[id], wine)))
 
-    if is_underfilled { moves.push(pool.regroup([], [])) }
-    targets = pool.members + stock.one_of_each_kind()
-    for source in pool.members {
-      is_oversize = contents[source].clear_liters() > cellar.liters_per_day
-      if choices.breadth is :narrow and not is_oversize { continue }
-      for target in targets {
-        add_part_transfers(cellar, contents, source, target, none, edit moves)
-      }
-    }
+    if not underfilled.is_empty() { offer(pool.regroup([], []), edit effort, visit) }
+    sources = pool.members.filter(id => {
+      choices.breadth is :wide or contents[id].clear_liters() > cellar.liters_per_day
+    })
 
+    offer_part_transfers(
+      cellar,
+      contents,
+      sources,
+      pool.members + stock.one_of_each_kind(),
+      none,
+      edit effort,
+      visit,
+    )
     for leaving in tanks_to_leave(pool.members, underfilled, choices.breadth) {
-      for entering in tanks_to_enter(
-        cellar,
-        stock,
-        pool.amounts(leaving),
-        choices.breadth,
-        edit effort,
-      ) {
-        moves.push(pool.regroup(leaving, entering))
-      }
+      if effort <= 0 { return }
+      groups = tanks_to_enter(cellar, stock, pool.amounts(leaving), choices.breadth, edit effort)
+      for entering in groups { offer(pool.regroup(leaving, entering), edit effort, visit) }
     }
   }
 
-  if choices.may_blend { add_blends(cellar, contents, edit moves) }
-  moves.retain(move => not move.is_empty())
-  moves
-}
-
-fn add_blends(cellar: Cellar, contents: [Contents], edit moves: List<List<Step>>) {
+  if not choices.may_blend { return }
   for blend in cellar.blends {
-    members =
-      cellar.tank_ids().filter(id => contents[id].wine() is some(wine) and blend.allows(wine))
-    for source in members {
-      for target in members {
-        if contents[source].wine() == contents[target].wine() { continue }
-        add_part_transfers(cellar, contents, source, target, blend.wine, edit moves)
-      }
-    }
+    ids = cellar.tank_ids().filter(id => contents[id].wine() is some(wine) and blend.allows(wine))
+    offer_part_transfers(cellar, contents, ids, ids, blend.wine, edit effort, visit)
   }
 }
 
-// Adds single pumps that stop when one of the tanks is empty, full or at its minimum, or when the
-// day is over. That's how a tank is emptied over several days, if its minimum allows it.
-fn add_part_transfers(
+fn offer(move: List<Step>, edit effort: Int, visit: fn(List<Step>)) {
+  effort -= effort_per_step * move.size
+  if not move.is_empty() { visit(move) }
+}
+
+// Offers single pumps. With a `blend`, it's only those between different wines.
+fn offer_part_transfers(
   cellar: Cellar,
   contents: [Contents],
-  source: TankId,
-  target: TankId,
+  sources: [TankId],
+  targets: [TankId],
   blend: WineId?,
-  edit moves: List<List<Step>>,
+  edit effort: Int,
+  visit: fn(List<Step>),
 ) {
+  for source in sources {
+    if effort <= 0 { return }
+    for target in targets {
+      if source == target { continue }
+      if blend is not none and contents[source].wine() == contents[target].wine() { continue }
+      for liters in part_amounts(cellar, contents, source, target) {
+        pump = Pump { source, target, liters: Liters(liters), blend }
+        offer(transfer_steps(contents, [pump]), edit effort, visit)
+      }
+    }
+  }
+}
+
+// A pump may stop when one of the tanks is empty, full or at its minimum, or when the day is over.
+// That's how a tank is emptied over several days, if its minimum allows it.
+fn part_amounts(cellar: Cellar, contents: [Contents], source: TankId, target: TankId) -> List<Int> {
   most = min(
     min(contents[source].clear_liters(), cellar.liters_per_day),
     cellar.tanks[target].headroom(contents[target]),
   )
 
-  if source == target or most == 0 { return }
   var amounts: List<Int> = [most]
   amounts.push_unique(min(most, cellar.tanks[source].surplus(contents[source])))
   amounts.push_unique(min(most, cellar.tanks[target].shortfall(contents[target])))
-  for liters in amounts {
-    if liters == 0 { continue }
-    moves.push(transfer_steps(contents, [Pump { source, target, liters: Liters(liters), blend }]))
-  }
+  amounts.retain(liters => liters > 0)
+  amounts
 }
 
 // Of two tanks that are otherwise alike, the one with the lower rank is filled.
@@ -108,13 +121,13 @@ fn washing_rank(empty: Contents, wine: WineId) -> Int {
 // Any other group of a wine's tanks can be emptied by several moves in a row.
 fn tanks_to_leave(
   members: [TankId],
-  underfilled: [TankId],
+  underfilled: Set<TankId>,
   breadth: Breadth,
 ) -> List<List<TankId>> {
   var groups = List<List<TankId>>()
   for position, tank in members {
     groups.push([tank])
-    for other in members[..position] {
+    for other in members[..position].last_items(breadth.partners) {
       if breadth is :wide or underfilled.has(tank) or underfilled.has(other) {
         groups.push([other, tank])
       }
@@ -141,8 +154,9 @@ fn tanks_to_enter(
   supplies.push_unique(spare)
   for liters in sizes {
     for available in supplies {
-      for group in varied_fits(stock, liters, available, breadth, edit effort) {
-        groups.push_unique(group)
+      fits = varied_fits(stock, liters, available, breadth, edit effort)
+      for position in 0..fits.size by fits.size / breadth.fits + 1 {
+        groups.push_unique(fits[position])
       }
     }
   }
@@ -150,12 +164,8 @@ fn tanks_to_enter(
   // The wine can also wait for part of a day in tanks that are too large for it.
   for liters in sizes {
     buffers = varied_fits(stock, liters, Int.max_value(), breadth, edit effort)
-    if breadth is :wide {
-      for group in buffers { groups.push_unique(group) }
-    } else if buffers.min_by(group => group.sum(id => Int(cellar.tanks[id].capacity)))
-        is some(group) {
-      groups.push_unique(group)
-    }
+    by_size = buffers.sorted_by(group => group.sum(id => Int(cellar.tanks[id].capacity)))
+    for group in by_size.first_items(breadth.buffers) { groups.push_unique(group) }
   }
 
   groups

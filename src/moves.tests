@@ -2,8 +2,9 @@ import ./cellar { Liters }
 import ./samples { cellar_of, merlot, pump, syrah }
 
 fn moves_in(cellar: Cellar, choices: Choices) -> List<List<Step>> {
-  var effort = 0
-  list(cellar, cellar.start, choices, edit effort)
+  var effort = 1_000_000, moves = List<List<Step>>()
+  for_each(cellar, cellar.start, choices, edit effort, move => moves.push(move))
+  moves
 }
 
 test "a wine may go to tanks that fit it, wait in one that's too large, or move in part" {

@@ -28,8 +28,12 @@ pub fn decide(cellar: Cellar, effort: Int) -> Verdict {
 
 // Blending can't be undone, so it's only tried when the wines can't be kept apart.
 fn search_blending_last(cellar: Cellar, effort: Int) -> Outcome {
-  unblended = search.run(Cellar { ..cellar, blends: [] }, effort)
-  if unblended is :found(_) or cellar.blends.is_empty() { return unblended }
+  unblended = Cellar { ..cellar, blends: [] }
+  if not cellar.blends.is_empty() and blockers.find(unblended, effort / 10).is_empty() {
+    outcome = search.run(unblended, effort)
+    if outcome is :found(_) { return outcome }
+  }
+
   search.run(cellar, effort)
 }
 

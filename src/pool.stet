@@ -4,6 +4,9 @@ import ./steps { Pump, Step }
 
 data Share { tank: TankId, liters: Int }
 
+// A move tops up at most this many tanks, or else all of a large wine's moves would be long.
+const max_top_ups = 6
+
 pub type Pool {
   tanks: [Tank],
   contents: [Contents],
@@ -35,7 +38,8 @@ pub fn Pool.new(cellar: Cellar, contents: [Contents], wine: WineId) -> Pool {
     contents,
     wine,
     shortfalls: shares(fillable, id => tanks[id].shortfall(contents[id]))
-      .sorted_by(share => share.liters),
+      .sorted_by(share => share.liters)
+      .first_items(max_top_ups),
     surpluses: shares(members, id => tanks[id].surplus(contents[id]))
       .sorted_by(share => -share.liters),
     headrooms: shares(members, id => tanks[id].headroom(contents[id]))

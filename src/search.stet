@@ -30,6 +30,9 @@ const passes: List<Pass> = [
   Pass { width: 1024, breadth: :wide, patience: 16 },
 ]
 
+// This bounds the memory of each lane, in a cellar that has millions of moves.
+const candidates_kept = 30_000
+
 // Once there's a plan, wider beams than this aren't worth waiting for.
 const widest_for_polish = 32
 
@@ -151,53 +154,56 @@ fn next_lane(lane: Lane, progress: Progress) -> Lane {
 }
 
 fn Search.advance(edit self, beam: [Node], pass: Pass, may_blend: Bool) -> List<Node> {
-  var lanes = List.filled(Lane.all.size, List<Candidate>())
+  var lanes = List.filled(Lane.all.size, List<Candidate>()), effort = @effort
   for parent, node in beam {
-    if @effort <= 0 { break }
-    for candidate in take @candidates(parent, node, pass.breadth, may_blend) {
-      lanes[Int(next_lane(node.lane, candidate.progress))].push(candidate)
+    if effort <= 0 { break }
+    var scratch = copy node.contents, choices = Choices { breadth: pass.breadth, may_blend }
+    if pass.breadth is :narrow and node.lane is :job_begun | :job_continued {
+      choices.focus = node.open_job.flat_map(step => step.tanks())
     }
+
+    moves.for_each(@cellar, node.contents, choices, edit effort, move => {
+      candidate = @judge(parent, node, edit scratch, move) else return
+      edit candidates = lanes[Int(next_lane(node.lane, candidate.progress))]
+      candidates.push(candidate)
+      if candidates.size == 2 * candidates_kept { keep_best(edit candidates) }
+    })
   }
 
+  @effort = effort
   var next = List<Node>()
   for edit candidates in lanes {
-    candidates.sort_by_int(candidate => candidate.score)
+    keep_best(edit candidates)
     next.append(@select(beam, candidates, pass.width))
   }
 
   next
 }
 
-fn Search.candidates(
-  edit self,
+fn keep_best(edit candidates: List<Candidate>) {
+  candidates.sort_by_int(candidate => candidate.score)
+  candidates.truncate(candidates_kept)
+}
+
+// Returns none if the move leads nowhere new, or to a job that can't be finished in a day.
+fn Search.judge(
+  self,
   parent: Size,
   node: Node,
-  breadth: Breadth,
-  may_blend: Bool,
-) -> List<Candidate> {
-  var choices = Choices { breadth, may_blend }
-  if breadth is :narrow and node.lane is :job_begun | :job_continued {
-    choices.focus = node.open_job.flat_map(step => step.tanks())
-  }
+  edit scratch: [Contents],
+  move: [Step],
+) -> Candidate? {
+  progress = try_move(@cellar, node, edit scratch, move)
+  if @seen_layouts.has(progress.layout) { return none }
 
-  liters_left = @cellar.liters_per_day - liters_pumped(node.open_job)
-  var found = List<Candidate>(), scratch = copy node.contents
-  for move in take moves.list(@cellar, node.contents, choices, edit @effort) {
-    @effort -= 20 * move.size
-    progress = try_move(@cellar, node, edit scratch, move)
-    liters = liters_pumped(move)
+  liters = liters_pumped(move)
+  least_to_come = progress.liters_to_settle.ceil_div(2)  // One pump can settle two tanks at most.
+  if liters_pumped(node.open_job) + liters + least_to_come > @cellar.liters_per_day { return none }
 
-    // A job has to be finished today, and one transfer can settle two tanks at most.
-    if liters + progress.liters_to_settle.ceil_div(2) > liters_left { continue }
-    if @seen_layouts.has(progress.layout) { continue }
-
-    blended = liters_blended(node.contents, move)
-    cost = node.cost + liters + move.size * @step_cost() + blending_weight * blended
-    score = cost + @work_left(progress, next_lane(node.lane, progress))
-    found.push(Candidate { parent, move, progress, cost, score })
-  }
-
-  found
+  blended = liters_blended(node.contents, move)
+  cost = node.cost + liters + move.size * @step_cost() + blending_weight * blended
+  score = cost + @work_left(progress, next_lane(node.lane, progress))
+  Candidate { parent, move, progress, cost, score }
 }
 
 // The liters that become a blend. A move that blends has no other pump.
