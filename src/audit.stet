@@ -43,6 +43,7 @@ fn check_minimums(cellar: Cellar, tanks: [Contents]) {
 
 fn work_day(cellar: Cellar, edit tanks: [Contents], day: [Step]) {
   claim clear_total(tanks) == clear_total(old tanks)
+  claim if succeeds { steps.apply.calls.size == day.size }
   claim if succeeds {
     meets_minimums(cellar, tanks) and is_within_limits(cellar, day)
   }
@@ -74,6 +75,10 @@ spec fn washed_room(cellar: Cellar, tanks: [Contents], count: Int) -> Int {
 
 pub fn check(cellar: Cellar, proposal: [List<Step>]) -> Plan {
   claim if succeeds { result.days.map(day => day.steps) == proposal }
+  claim if succeeds { work_day.calls.size == proposal.size }
+  claim if succeeds {
+    result.end == if result.days.last() is some(day) { day.night } else { cellar.start }
+  }
 
   // The tanks end with all that they began with, less exactly the declared sediment.
   claim if succeeds {

@@ -52,7 +52,8 @@ pub fn not_found(cellar: Cellar, closest: [Contents], remedy: Remedy?) -> Text {
       "There is a plan with {workdays(count)}, in place of {cellar.workdays.size}."
     some(:higher_limits(amount, washes)) =>
       "There is a plan with {liters(amount)} and {washes.with_noun("wash", "washes")} a day."
-    none => "More days or higher daily limits didn't help. Another empty tank or a blend might."
+    none =>
+      "None was found with more days or higher limits. Another empty tank or a blend may help."
   }
 
   "No plan was found, though one may exist. In the closest attempt:\n"

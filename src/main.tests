@@ -120,7 +120,7 @@ test "a search that fails says how close it came, and what would help" with scen
     expect run_on("room 0\ntank A 600 holds 500 Red\ntank B 550 holds 540 White") == blocked([
       gave_up,
       "  - A has 500 L of Red on the first night, and its minimum is 540 L.",
-      "More days or higher daily limits didn't help. Another empty tank or a blend might.",
+      "None was found with more days or higher limits. Another empty tank or a blend may help.",
     ])
     expect run_on("room 3000 min-tank 3000\ntank A 3000 holds 2900 Red\ntank B 2900").stdout
       .contains("  - The harvest has 0 L of the 3,000 L that it needs.\n")

@@ -33,6 +33,10 @@ pub fn wash_count(steps: [Step]) -> Int { steps.count(step => step is :wash(_)) 
 // The wine in the whole cellar, without its sediment.
 pub spec fn clear_total(tanks: [Contents]) -> Int { tanks.sum(each => Int(each.clear_liters())) }
 
+spec fn wine_total(tanks: [Contents], wine: WineId) -> Int {
+  tanks.sum(each => if each.wine() == wine { Int(each.clear_liters()) } else { 0 })
+}
+
 spec fn is_approved(cellar: Cellar, first: WineId, second: WineId, mix: WineId) -> Bool {
   any blend in cellar.blends {
     blend.wine == mix
@@ -63,6 +67,11 @@ pub fn apply(cellar: Cellar, edit tanks: [Contents], step: Step) {
   // No wine is lost or invented.
   claim clear_total(tanks) == clear_total(old tanks)
 
+  // Unless it's an order to blend, a step can't change how much there is of any one wine.
+  claim if step is not :pump(Pump { blend: some(_), .. }) {
+    every wine: WineId { wine_total(tanks, wine) == wine_total(old tanks, wine) }
+  }
+
   // A step only changes the tanks that it names.
   claim every id in 0..tanks.size {
     if tanks[id] != (old tanks)[id] {
@@ -91,7 +100,9 @@ pub fn apply(cellar: Cellar, edit tanks: [Contents], step: Step) {
 
   // A drained tank can't take any wine until it's washed, and only an empty tank is washed.
   claim if succeeds and step is :drain(tank) { tanks[tank] == :dirty(none) }
-  claim if succeeds and step is :wash(tank) { (old tanks)[tank] is :dirty(_) }
+  claim if succeeds and step is :wash(tank) {
+    (old tanks)[tank] is :dirty(_) and tanks[tank] is :clean
+  }
 
   match step {
     :pump(pump) => {
