@@ -26,3 +26,18 @@ SPEC.md is a brief, so these were decided without the owner.
 7. I'm never told that the job is impossible when it can be done.
 
 ## Other rules
+- A minimum fill is rounded up to a whole liter, and sediment counts toward it.
+- Nothing is pumped into a tank that's waiting to be racked, not even to top it up. Its clear wine
+  may be drawn off in several goes.
+- A tank that's drained of sediment is washed before it takes any wine. Any other emptied tank may
+  take the same wine again without a wash.
+- A racked wine may go back to its own tank, once that's been washed.
+- Any wine may be moved to make way for another, even if it needs no work itself.
+- A tank in which wines have mixed holds the blend from then on, with no wash. More of the blend's
+  wines may be added to it. A blend can be a part of another blend, but not of itself.
+- Spare washes before the harvest go to the remaining empty tanks, largest first. The map marks any
+  that there was no time for.
+- Names of tanks and wines ignore case, and are printed as they were first written.
+- `start` can't be a closed day, a loss has to be less than what the tank holds, and each part of a
+  blend has to be in a tank or be a blend.
+- The same file always gives the same answer.

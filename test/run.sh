@@ -18,6 +18,23 @@ expect_text() {
   grep -qF -- "$2" "$1" || { echo "expected '$2' in $1, but got: $(cat "$1")"; exit 1; }
 }
 
+cat > cellar.txt <<'END'
+start 2027-09-01
+harvest 2027-09-03
+room 0
+min-fill 95%
+pump 2000
+washes 2
+tank A 1000 holds 1000 Merlot
+rack A loss 30
+END
+expect_exit 1 "$PROGRAM" cellar.txt
+expect_text out 'No plan is possible.'
+
+echo 'tank B 1000' >> cellar.txt
+expect_exit 0 "$PROGRAM" - < cellar.txt
+expect_text out 'Rack   A -> B  970 L  Merlot'
+
 expect_exit 2 "$PROGRAM" missing
 expect_text err 'no such file or folder'
 
