@@ -34,7 +34,8 @@ SPEC.md is a brief, so these were decided without the owner.
 - A racked wine may go back to its own tank, once that's been washed.
 - Any wine may be moved to make way for another, even if it needs no work itself.
 - A tank in which wines have mixed holds the blend from then on, with no wash. More of the blend's
-  wines may be added to it. A blend can be a part of another blend, but not of itself.
+  wines may be added to it. A blend can be a part of another blend, but not of itself, even by way
+  of other blends.
 - Spare washes before the harvest go to the remaining empty tanks, largest first. The map marks any
   that there was no time for.
 - Names of tanks and wines ignore case, and are printed as they were first written.

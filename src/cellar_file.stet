@@ -1,4 +1,5 @@
 // Reads the cellar master's file, whose lines may come in any order. README.md gives the format.
+import graph
 import time
 import unicode
 import ./cellar { Blend, Cellar, Contents, Liters, Tank, WineId }
@@ -144,6 +145,7 @@ fn missing(keyword: Str) -> Mistake {
 fn Draft.into_cellar(edit self) -> Cellar {
   if @tanks.is_empty() { fail missing("tank") }
   @check_blend_parts()
+  @check_blend_nesting()
   for rack in copy @racks { @mark_sediment(rack) }
 
   min_fill = @min_fill else fail missing("min-fill")
@@ -174,6 +176,17 @@ fn Draft.check_blend_parts(self) {
       if not known.has(part) {
         fail Mistake { line, message: "no tank holds {@wines[part]}" }
       }
+    }
+  }
+}
+
+// If blends could go round in a circle, one wine could be turned into another and back again.
+fn Draft.check_blend_nesting(self) {
+  var parts = List.filled(@wines.size, List<WineId>())
+  for (line, blend) in @blends {
+    parts[blend.wine] = blend.parts
+    if graph.reachable(blend.parts, wine => parts[wine]).has(blend.wine) {
+      fail Mistake { line, message: "{@wines[blend.wine]} can't be a part of itself" }
     }
   }
 }

@@ -72,6 +72,26 @@ test mistake_in {
   "tank A 5 holds 5 Red\nblend Mix of Red Whyte" => "line 8: no tank holds Whyte"
 }
 
+const two_wines = "tank A 5 holds 5 M\ntank B 5 holds 5 S\n"
+
+test "a blend can't be a part of itself by way of others" {
+  expect mistake_in(two_wines + "blend X of M Y\nblend Y of S X")
+    == "line 10: Y can't be a part of itself"
+  expect mistake_in(two_wines + "blend X of M Y\nblend Z of S x\nblend Y of Z M\nblend W of X S")
+    == "line 11: Y can't be a part of itself"
+
+  // Here the circle goes through a wine that's in a tank.
+  expect mistake_in(two_wines + "blend X of M S\nblend M of X S")
+    == "line 10: M can't be a part of itself"
+}
+
+test "blends may overlap and nest, in any order" {
+  lines: List<Text> = ["blend X of M S", "blend Y of X M", "blend Z of X Y"]
+  first = each(0..3)
+  rotated = lines[first..] + lines[..first]
+  expect mistake_in(two_wines + each(rotated, rotated.reversed()).join("\n")) == "no mistake"
+}
+
 test "each setting is required" {
   lines = settings.lines()
   left_out = lines[each(0..6)]
