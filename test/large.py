@@ -1,12 +1,10 @@
 #!/usr/bin/env python3
-# Plans large, crowded cellars with the built program, $PROGRAM. Then it follows the printed orders
-# as the crew would, with its own idea of the rules, and compares the result with the printed map.
+# Plans large, crowded cellars with the built program, $PROGRAM, and has crew.py follow the orders.
 import datetime
-import os
 import random
-import re
 import resource
-import subprocess
+
+import crew
 
 SIZES = [500, 1000, 2000, 2500, 5000, 5000, 8000, 10000, 10000, 15000, 20000]
 START, HARVEST = datetime.date(2027, 8, 2), datetime.date(2027, 8, 30)
@@ -41,50 +39,12 @@ class Cellar:
             lines.append(f"tank {tank} {size} {state}")
         return "\n".join(lines + [f"rack {tank} loss {loss}" for tank, loss in self.sediment.items()])
 
-    def work(self, orders):
-        pumped = washes = 0
-        for order in orders:
-            action, tank, *rest = order.split()[1:]
-            if action == "Wash":
-                assert self.level[tank] == 0, order
-                self.wine[tank] = None
-                washes += 1
-            elif action == "Drain":
-                assert self.level[tank] == self.sediment.pop(tank) == int(rest[0]), order
-                self.level[tank], self.wine[tank] = 0, "unknown"
-            else:
-                target, liters, wine = rest[1], int(rest[2]), rest[4]
-                assert self.wine[tank] == wine and self.wine[target] in (None, wine), order
-                assert target not in self.sediment, order
-                self.level[tank] -= liters
-                self.level[target] += liters
-                self.wine[target] = wine
-                assert self.level[tank] >= self.sediment.get(tank, 0), order
-                assert self.level[target] <= self.size[target], order
-                pumped += liters
-        assert pumped <= self.pump and washes <= self.washes
-        for tank, level in self.level.items():
-            assert level == 0 or level * 100 >= self.size[tank] * MIN_FILL, tank
-
 
 def check(cellar):
-    run = subprocess.run([os.environ["PROGRAM"], "-"], input=cellar.text(), text=True,
-                         capture_output=True)
+    run = crew.run(cellar.text())
     assert run.returncode == 0, run.stdout + run.stderr
-    *days, final_map, _accounts = run.stdout.replace(",", "").split("\n\n")
-
-    dates = [datetime.date.fromisoformat(re.search(r"[\d-]{10}", day)[0]) for day in days]
-    assert dates[0] == START and dates[-1] < HARVEST and dates == sorted(set(dates))
-    assert all(date.isoweekday() != 7 for date in dates)
-    for day in days:
-        cellar.work(day.splitlines()[1:])
-
-    assert not cellar.sediment
-    washed = [size for tank, size in cellar.size.items() if cellar.wine[tank] is None]
-    assert sum(size for size in washed if size >= 2000) >= cellar.room
-    mapped = re.findall(r"(T\d+) +\d+ L +(\d+) L .*% +(\w+)", final_map)
-    assert mapped == [(tank, str(level), cellar.wine[tank])
-                      for tank, level in cellar.level.items() if level]
+    assert run.stdout.startswith(f"Monday {START}")
+    crew.Crew(cellar.text()).follow(run.stdout)
 
 
 check(Cellar(tank_count=300, wine_count=43, underfilled_share=0.06))
