@@ -1,6 +1,9 @@
 import ./cellar { Blend, Contents, Liters }
 import ./model
-import ./samples { cellar_of, house_red, merlot, syrah, tiny_cellar, white }
+import ./planted { tight_cellar }
+import ./samples {
+  cellar_of, house_red, merlot, syrah, tiny_cellar, tiny_cellar_with_blends, white,
+}
 
 fn blockers_in(cellar: Cellar) -> List<Blocker> { find(cellar, 100_000) }
 
@@ -56,4 +59,42 @@ test "no blocker is reported for a cellar that has a plan" (seed: u32) {
   if [0, 1, 5, 40, 90, 100_000].any(effort => not find(cellar, effort).is_empty()) {
     expect not model.has_plan(cellar)
   }
+}
+
+test "no blocker is reported for a cellar whose blends overlap or nest, if it has a plan" {
+  set_time_limit(120s)
+  var blocked = 0
+  for seed in 0..300 {
+    cellar = tiny_cellar_with_blends(seed)
+    if blockers_in(cellar).is_empty() { continue }
+    expect (seed, model.has_plan(cellar)) == (seed, false)
+    blocked += 1
+  }
+
+  expect blocked > 30
+}
+
+test "no blocker is reported for a tight cellar of real size that has a plan" {
+  set_time_limit(120s)
+  (tank_count, seeds) = each((4, 1000), (8, 500), (16, 200), (40, 40), (150, 5))
+  for seed in 0..seeds {
+    cellar = tight_cellar(seed, tank_count)
+    for effort in [0, 300, 5000, 1_000_000] { expect (seed, find(cellar, effort)) == (seed, []) }
+  }
+}
+
+// Otherwise the test above would pass even if a blocker were off by a liter.
+test "one liter more of room, or less of pumping, blocks many of those cellars" {
+  set_time_limit(120s)
+  var found = List<Blocker>()
+  for seed in 0..1000 {
+    cellar = tight_cellar(seed, 4)
+    found.append(blockers_in(Cellar { ..cellar, room_needed: cellar.room_needed + 1 }))
+    found.append(blockers_in(Cellar { ..cellar, liters_per_day: cellar.liters_per_day - 1 }))
+  }
+
+  expect found.count(each => each is :too_little_space(_)) >= 10
+  expect found.count(each => each is :no_layout_with_room) >= 10
+  expect found.count(each => each is :too_much_to_rack(_)) >= 10
+  expect found.count(each => each is :too_large_to_rack(_, _)) >= 10
 }

@@ -1,5 +1,6 @@
 import ./model
-import ./samples { house_red, tiny_cellar }
+import ./planted { tight_cellar }
+import ./samples { house_red, tiny_cellar, tiny_cellar_with_blends }
 
 const test_effort = 3_000_000
 
@@ -49,4 +50,31 @@ test "a remedy that's offered really gives a plan" {
   }
 
   expect remedies > 5
+}
+
+test "it finds plans that need blends that overlap or nest" {
+  set_time_limit(120s)
+  var plans = 0, missed = List<Int>()
+  for seed in 0..1000 {
+    if blockers.find(tiny_cellar(seed), test_effort).is_empty() { continue }
+    cellar = tiny_cellar_with_blends(seed)
+    verdict = decide(cellar, test_effort)
+    if verdict is :impossible(_) { continue }  // blockers.tests compares these with the model.
+    if verdict is :planned(_) {
+      expect model.has_plan(cellar)
+      plans += 1
+    } else if model.has_plan(cellar) {
+      missed.push(seed)
+    }
+  }
+
+  // This one begins by blending in a liter or two, only so that the result may join another blend.
+  // The search never stops a pump before a tank is empty, full or at its minimum.
+  expect missed == [428]
+  expect plans > 10
+}
+
+test "a tight cellar of real size that has a plan is never called impossible" (seed: u32) {
+  set_time_limit(120s)
+  expect decide(tight_cellar(seed, 6 + seed % 25), 300_000) is not :impossible(_)
 }

@@ -93,3 +93,21 @@ pub fn tiny_cellar(seed: Int) -> Cellar {
     washes_per_day: 1 + rng.below(2),
   }
 }
+
+// A tiny cellar whose blends overlap, nest, or both. The seed also chooses their order.
+pub fn tiny_cellar_with_blends(seed: Int) -> Cellar {
+  var rng = random.stream(seed, 1), cellar = tiny_cellar(seed)
+  (rose, table_wine) = (4, 5)
+  cellar.wines.append(["Rosé", "Table wine"])
+  cellar.blends.push(Blend {
+    wine: rose,
+    parts: [if rng.chance(0.5) { syrah } else { house_red }, white],
+  })
+
+  if rng.chance(0.5) {
+    cellar.blends.push(Blend { wine: table_wine, parts: [rose, merlot] })
+  }
+
+  rng.shuffle(edit cellar.blends)
+  cellar
+}
