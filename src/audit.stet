@@ -1,7 +1,7 @@
 // Works through a proposed plan step by step, and accepts it only if it keeps every rule. This is
 // the only way to make a Plan, so the search that proposes one doesn't have to be trusted.
 import ./cellar { Cellar, Contents }
-import ./steps { Step, clear_total }
+import ./steps { Step, after_steps, are_allowed, clear_total }
 
 // `night` is what the tanks hold when the day's steps are done.
 pub data Day { steps: List<Step>, night: List<Contents> }
@@ -32,6 +32,36 @@ spec fn is_within_limits(cellar: Cellar, steps: [Step]) -> Bool {
     and steps.count(step => step is :wash(_)) <= cellar.washes_per_day
 }
 
+pub spec fn is_good_day(cellar: Cellar, morning: [Contents], day: [Step]) -> Bool {
+  are_allowed(cellar, morning, day)
+    and is_within_limits(cellar, day)
+    and meets_minimums(cellar, after_steps(morning, day))
+}
+
+pub spec fn after_days(cellar: Cellar, days: [List<Step>]) -> [Contents] {
+  claim result.size == cellar.tanks.size
+
+  last = days.last() else return cellar.start
+  after_steps(after_days(cellar, days[..days.size - 1]), last)
+}
+
+pub spec fn are_good_days(cellar: Cellar, days: [List<Step>]) -> Bool {
+  every at, day in days { is_good_day(cellar, after_days(cellar, days[..at]), day) }
+}
+
+pub spec fn is_ready(cellar: Cellar, tanks: [Contents]) -> Bool {
+  meets_minimums(cellar, tanks)
+    and (every each in tanks { each is not :on_sediment(_, _, _) })
+    and washed_room(cellar, tanks, cellar.tanks.size) >= cellar.room_needed
+}
+
+// Whether a crew that takes exactly these steps, in this order, keeps every rule.
+pub spec fn keeps_rules(cellar: Cellar, days: [List<Step>]) -> Bool {
+  days.size <= cellar.workdays.size
+    and are_good_days(cellar, days)
+    and is_ready(cellar, after_days(cellar, days))
+}
+
 fn check_minimums(cellar: Cellar, tanks: [Contents]) {
   require tanks.size == cellar.tanks.size
   claim succeeds == meets_minimums(cellar, tanks)
@@ -43,16 +73,20 @@ fn check_minimums(cellar: Cellar, tanks: [Contents]) {
 
 fn work_day(cellar: Cellar, edit tanks: [Contents], day: [Step]) {
   claim clear_total(tanks) == clear_total(old tanks)
-  claim if succeeds { steps.apply.calls.size == day.size }
-  claim if succeeds {
-    meets_minimums(cellar, tanks) and is_within_limits(cellar, day)
-  }
+  claim succeeds == is_good_day(cellar, old tanks, day)
+  claim if succeeds { tanks == after_steps(old tanks, day) }
 
   if steps.liters_pumped(day) > cellar.liters_per_day { fail Breach.too_much_pumping }
 
   if steps.wash_count(day) > cellar.washes_per_day { fail Breach.too_much_washing }
 
-  for step in day { steps.apply(cellar, edit tanks, step) }
+  for at, step in day {
+    invariant tanks == after_steps(old tanks, day[..at])
+    invariant are_allowed(cellar, old tanks, day[..at])
+
+    steps.apply(cellar, edit tanks, step)
+  }
+
   check_minimums(cellar, tanks)
 }
 
@@ -74,8 +108,18 @@ spec fn washed_room(cellar: Cellar, tanks: [Contents], count: Int) -> Int {
 }
 
 pub fn check(cellar: Cellar, proposal: [List<Step>]) -> Plan {
+  // It accepts every proposal that keeps the rules, and no other.
+  claim succeeds == keeps_rules(cellar, proposal)
+
+  // The plan has the proposal's steps, and what they leave in the tanks.
   claim if succeeds { result.days.map(day => day.steps) == proposal }
-  claim if succeeds { work_day.calls.size == proposal.size }
+  claim if succeeds { result.end == after_days(cellar, proposal) }
+  claim if succeeds {
+    every at, day in result.days {
+      day.night == after_days(cellar, proposal.first_items(at + 1))
+    }
+  }
+
   claim if succeeds {
     result.end == if result.days.last() is some(day) { day.night } else { cellar.start }
   }
@@ -107,7 +151,12 @@ pub fn check(cellar: Cellar, proposal: [List<Step>]) -> Plan {
   if proposal.size > cellar.workdays.size { fail Breach.too_many_days }
 
   var tanks = copy cellar.start, days = List<Day>()
-  for day in proposal {
+  for done, day in proposal {
+    invariant tanks == after_days(cellar, proposal[..done])
+    invariant are_good_days(cellar, proposal[..done])
+    invariant days.size == done
+    invariant every at, each in days { each.night == after_days(cellar, proposal[..at + 1]) }
+
     work_day(cellar, edit tanks, day)
     days.push(Day { steps: day, night: tanks })
   }

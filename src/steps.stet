@@ -60,8 +60,78 @@ spec fn is_safe_filling(cellar: Cellar, before: Contents, wine: WineId, after: C
   }
 }
 
+// Whether the crew may take this step, when the tanks hold these contents.
+pub spec fn is_allowed(cellar: Cellar, tanks: [Contents], step: Step) -> Bool {
+  match step {
+    :pump(pump) => may_pump(cellar, tanks, pump)
+    :drain(tank) => tank < tanks.size and tanks[tank] is :on_sediment(_, 0, _)
+    :wash(tank) => tank < tanks.size and tanks[tank] is :dirty(_)
+  }
+}
+
+spec fn may_pump(cellar: Cellar, tanks: [Contents], pump: Pump) -> Bool {
+  source = tanks.get(pump.source) else return false
+  target = tanks.get(pump.target) else return false
+  tank = cellar.tanks.get(pump.target) else return false
+  wine = source.wine() else return false
+  pump.source != pump.target
+    and 0 < pump.liters <= source.clear_liters()
+    and target.level() + pump.liters <= tank.capacity
+    and match target {
+      :clean => true
+      :dirty(last_wine) => last_wine == wine
+      :filled(held, _) =>
+        held == wine or (pump.blend is some(mix) and is_approved(cellar, held, wine, mix))
+      :on_sediment(_, _, _) => false
+    }
+}
+
+// What the tanks hold after a step. It only means something if the step is allowed.
+pub spec fn after_step(tanks: [Contents], step: Step) -> [Contents] {
+  claim result.size == tanks.size
+
+  match step {
+    :pump(pump) => after_pump(tanks, pump)
+    :drain(tank) if tank < tanks.size => tanks.with_item_at(tank, :dirty(none))
+    :wash(tank) if tank < tanks.size => tanks.with_item_at(tank, :clean)
+    else => tanks
+  }
+}
+
+spec fn after_pump(tanks: [Contents], pump: Pump) -> [Contents] {
+  source = tanks.get(pump.source) else return tanks
+  target = tanks.get(pump.target) else return tanks
+  wine = source.wine() else return tanks
+  left = Liters.of(source.clear_liters() - pump.liters) else return tanks
+  level = Liters.of(target.level() + pump.liters) else return tanks
+  drawn: Contents = if source is :on_sediment(_, _, sediment) {
+    :on_sediment(wine, left, sediment)
+  } else if left == 0 {
+    :dirty(wine)
+  } else {
+    :filled(wine, left)
+  }
+
+  mix = if target is :filled(held, _) and held != wine { pump.blend else wine } else { wine }
+  tanks.with_item_at(pump.source, drawn).with_item_at(pump.target, :filled(mix, level))
+}
+
+pub spec fn after_steps(tanks: [Contents], steps: [Step]) -> [Contents] {
+  claim result.size == tanks.size
+
+  last = steps.last() else return tanks
+  after_step(after_steps(tanks, steps[..steps.size - 1]), last)
+}
+
+// Whether each step is allowed once those before it have been taken.
+pub spec fn are_allowed(cellar: Cellar, tanks: [Contents], steps: [Step]) -> Bool {
+  every at, step in steps { is_allowed(cellar, after_steps(tanks, steps[..at]), step) }
+}
+
 // Takes one step, or refuses it and leaves the tanks as they were.
 pub fn apply(cellar: Cellar, edit tanks: [Contents], step: Step) {
+  claim succeeds == is_allowed(cellar, old tanks, step)
+  claim if succeeds { tanks == after_step(old tanks, step) }
   claim if fails { tanks == old tanks }
 
   // No wine is lost or invented.
