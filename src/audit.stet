@@ -62,6 +62,12 @@ pub spec fn keeps_rules(cellar: Cellar, days: [List<Step>]) -> Bool {
     and is_ready(cellar, after_days(cellar, days))
 }
 
+// Any Plan has passed the audit for some cellar. This says that it's right for this one.
+pub spec fn Plan.is_for(self, cellar: Cellar) -> Bool {
+  work = @days.map(day => day.steps)
+  keeps_rules(cellar, work) and @end == after_days(cellar, work)
+}
+
 fn check_minimums(cellar: Cellar, tanks: [Contents]) {
   require tanks.size == cellar.tanks.size
   claim succeeds == meets_minimums(cellar, tanks)

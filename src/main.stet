@@ -1,6 +1,7 @@
 import cli
 import io
 import system
+import ./cellar { Cellar }
 import ./cellar_file
 import ./explain
 import ./planner
@@ -29,9 +30,26 @@ fn read_cellar_file(file: cli.FileOrDash) -> List<u8> {
   reader.read_all()
 }
 
-fn main() -> u8 {
-  options = cli.read<Options>("transfers") catch e { return cli.report(e) }
-  bytes = read_cellar_file(options.file) catch e { return report_error(:bad_input, "{e}") }
+spec fn was_read(cellar: Cellar) -> Bool {
+  any cellar_file.parse(bytes) returned parsed {
+    parsed == cellar and any read_cellar_file(_) returned contents { contents == bytes }
+  }
+}
+
+fn plan_transfers(file: cli.FileOrDash) -> u8 {
+  claim read_cellar_file.calls.size <= 1
+
+  // With exit code 0, all that's printed is the report of a plan for the cellar in the file.
+  claim if result == 0 {
+    any report.plan(cellar, plan) returned text {
+      was_read(cellar) and plan.is_for(cellar) and io.printed() == text.bytes
+    }
+  }
+
+  // With 1 or 2, no orders are written.
+  claim if result == 1 or result == 2 { report.plan never called }
+
+  bytes = read_cellar_file(file) catch e { return report_error(:bad_input, "{e}") }
   cellar = cellar_file.parse(bytes) catch e { return report_error(:bad_input, e.text()) }
 
   (output, exit) = match planner.decide(cellar, planner.usual_effort(cellar)) {
@@ -45,4 +63,11 @@ fn main() -> u8 {
   }
 
   exit.code
+}
+
+fn main() -> u8 {
+  claim never uses Stdout except [plan_transfers, cli.read, cli.report]
+
+  options = cli.read<Options>("transfers") catch e { return cli.report(e) }
+  plan_transfers(options.file)
 }

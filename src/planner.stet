@@ -17,6 +17,8 @@ pub type Remedy = more_days(workdays: Int) | higher_limits(liters: Int, washes: 
 pub fn usual_effort(cellar: Cellar) -> Int { 200_000_000 + 5_000 * cellar.tanks.size.pow(2) }
 
 pub fn decide(cellar: Cellar, effort: Int) -> Verdict {
+  claim if result is :planned(plan) { plan.is_for(cellar) }
+
   reasons = blockers.find(cellar, effort / 10)
   if not reasons.is_empty() { return :impossible(reasons) }
 

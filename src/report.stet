@@ -24,6 +24,8 @@ data Account { start: Int = 0, lost: Int = 0, blended: Int = 0, end: Int = 0 }
 type Walk { cellar: read Cellar, contents: List<Contents>, accounts: List<Account> }
 
 pub fn plan(cellar: Cellar, plan: Plan) -> Text {
+  proved require plan.is_for(cellar)
+
   var walk = Walk {
     cellar,
     contents: cellar.start,
