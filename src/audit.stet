@@ -62,6 +62,10 @@ pub spec fn keeps_rules(cellar: Cellar, days: [List<Step>]) -> Bool {
     and is_ready(cellar, after_days(cellar, days))
 }
 
+pub spec fn has_plan(cellar: Cellar) -> Bool {
+  any days: List<List<Step>> { keeps_rules(cellar, days) }
+}
+
 // Any Plan has passed the audit for some cellar. This says that it's right for this one.
 pub spec fn Plan.is_for(self, cellar: Cellar) -> Bool {
   work = @days.map(day => day.steps)

@@ -2,7 +2,7 @@
 import ./audit { Plan }
 import ./blockers { Blocker }
 import ./cellar { Cellar, Contents, Liters, max_liters }
-import ./search { Outcome, Proposal }
+import ./search { Outcome }
 import ./steps { Step }
 
 pub type Verdict =
@@ -11,19 +11,31 @@ pub type Verdict =
   | not_found(closest: List<Contents>, remedy: Remedy?)  // There may still be a plan.
 
 // A change with which the search did find a plan.
-pub type Remedy = more_days(workdays: Int) | higher_limits(liters: Int, washes: Int)
+pub type Remedy = more_days(workdays: Size) | higher_limits(liters: Liters, washes: Size)
+
+fn Remedy.applied_to(self, cellar: Cellar) -> Cellar {
+  match self {
+    :more_days(count) => Cellar { ..cellar, workdays: List.filled(count, cellar.harvest_day) }
+    :higher_limits(liters, washes) => Cellar {
+      ..cellar,
+      liters_per_day: liters,
+      washes_per_day: washes,
+    }
+  }
+}
 
 // This is a few seconds of searching. A large cellar has more moves, and needs more of them.
 pub fn usual_effort(cellar: Cellar) -> Int { 200_000_000 + 5_000 * cellar.tanks.size.pow(2) }
 
 pub fn decide(cellar: Cellar, effort: Int) -> Verdict {
   claim if result is :planned(plan) { plan.is_for(cellar) }
+  claim if result is :not_found(_, some(remedy)) { audit.has_plan(remedy.applied_to(cellar)) }
 
   reasons = blockers.find(cellar, effort / 10)
   if not reasons.is_empty() { return :impossible(reasons) }
 
   match search_blending_last(cellar, effort) {
-    :found(proposal) => :planned(audited(cellar, proposal))
+    :found(proposal) => :planned(audited(cellar, proposal.days))
     :stuck(closest) => look_for_remedy(cellar, closest, effort / 4)
   }
 }
@@ -39,8 +51,8 @@ fn search_blending_last(cellar: Cellar, effort: Int) -> Outcome {
   search.run(cellar, effort)
 }
 
-fn audited(cellar: Cellar, proposal: Proposal) -> Plan {
-  audit.check(cellar, proposal.days) catch breach { panic("the search broke a rule: {breach}") }
+fn audited(cellar: Cellar, days: [List<Step>]) -> Plan {
+  audit.check(cellar, days) catch breach { panic("the search broke a rule: {breach}") }
 }
 
 // Searches again with more days, and then with higher daily limits. By luck, that can turn up a
@@ -54,7 +66,9 @@ fn look_for_remedy(cellar: Cellar, closest: [Contents], effort: Int) -> Verdict 
     :found(proposal) = search.run(eased, effort) else continue
     days = without_spare_days(eased, proposal.days)
     return :planned(audit.check(cellar, days) catch _ {
-      return :not_found(closest, remedy_for(cellar, days))
+      remedy = remedy_for(cellar, days)
+      _ = audited(remedy.applied_to(cellar), days)  // The user will be told that this works.
+      return :not_found(closest, remedy)
     })
   }
 
