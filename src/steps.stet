@@ -33,7 +33,7 @@ pub fn wash_count(steps: [Step]) -> Int { steps.count(step => step is :wash(_)) 
 // The wine in the whole cellar, without its sediment.
 pub spec fn clear_total(tanks: [Contents]) -> Int { tanks.sum(each => Int(each.clear_liters())) }
 
-spec fn wine_total(tanks: [Contents], wine: WineId) -> Int {
+pub spec fn wine_total(tanks: [Contents], wine: WineId) -> Int {
   tanks.sum(each => if each.wine() == wine { Int(each.clear_liters()) } else { 0 })
 }
 
@@ -128,6 +128,24 @@ pub spec fn are_allowed(cellar: Cellar, tanks: [Contents], steps: [Step]) -> Boo
   every at, step in steps { is_allowed(cellar, after_steps(tanks, steps[..at]), step) }
 }
 
+// The liters that a step turns into this wine, less those of it that go into a blend. When two
+// wines meet, both what's pumped and all that the target held become the blend.
+pub spec fn blended_by_step(tanks: [Contents], step: Step, wine: WineId) -> Int {
+  :pump(pump) = step else return 0
+  added = tanks.get(pump.source)?.wine() else return 0
+  some(:filled(held, liters)) = tanks.get(pump.target) else return 0
+  if held == added { return 0 }
+  (if pump.blend == wine { pump.liters + liters } else { 0 })
+    - (if added == wine { pump.liters } else { 0 })
+    - (if held == wine { liters } else { 0 })
+}
+
+pub spec fn blended_by_steps(tanks: [Contents], steps: [Step], wine: WineId) -> Int {
+  last = steps.last() else return 0
+  earlier = steps[..steps.size - 1]
+  blended_by_steps(tanks, earlier, wine) + blended_by_step(after_steps(tanks, earlier), last, wine)
+}
+
 // Takes one step, or refuses it and leaves the tanks as they were.
 pub fn apply(cellar: Cellar, edit tanks: [Contents], step: Step) {
   claim succeeds == is_allowed(cellar, old tanks, step)
@@ -140,6 +158,14 @@ pub fn apply(cellar: Cellar, edit tanks: [Contents], step: Step) {
   // Unless it's an order to blend, a step can't change how much there is of any one wine.
   claim if step is not :pump(Pump { blend: some(_), .. }) {
     every wine: WineId { wine_total(tanks, wine) == wine_total(old tanks, wine) }
+  }
+
+  // An order to blend takes from its two wines exactly what it gives to the blend.
+  claim if succeeds {
+    every wine: WineId {
+      wine_total(tanks, wine)
+        == wine_total(old tanks, wine) + blended_by_step(old tanks, step, wine)
+    }
   }
 
   // A step only changes the tanks that it names.

@@ -1,0 +1,68 @@
+// What follows for the wine from any plan that keeps the rules. These claims would fail if the
+// rules themselves were wrong. Nothing here is built into the program.
+import ./audit { after_days, are_good_days, keeps_rules }
+import ./cellar { Cellar, Contents, WineId }
+import ./steps {
+  Step, after_step, after_steps, are_allowed, blended_by_step, blended_by_steps, is_allowed,
+  wine_total,
+}
+
+spec fn held(tanks: [Contents], wine: WineId) -> Int {
+  tanks.sum(each => if each.wine() == wine { each.level() } else { 0 })
+}
+
+spec fn declared_loss(cellar: Cellar, wine: WineId) -> Int {
+  cellar.start.sum(each => if each.wine() == wine { Int(each.sediment()) } else { 0 })
+}
+
+spec fn blended_by_days(cellar: Cellar, days: [List<Step>], wine: WineId) -> Int {
+  last = days.last() else return 0
+  earlier = days[..days.size - 1]
+  blended_by_days(cellar, earlier, wine) + blended_by_steps(after_days(cellar, earlier), last, wine)
+}
+
+// Only a blend can gain liters, and only a part of one can give them up.
+spec fn may_change(cellar: Cellar, wine: WineId, liters: Int) -> Bool {
+  (liters <= 0 or any blend in cellar.blends { blend.wine == wine })
+    and (liters >= 0 or any blend in cellar.blends { blend.parts.has(wine) })
+}
+
+pub proof fn every_wine_is_accounted_for(cellar: Cellar, days: [List<Step>], wine: WineId) {
+  require keeps_rules(cellar, days)
+  claim held(after_days(cellar, days), wine)
+    == held(cellar.start, wine) - declared_loss(cellar, wine) + blended_by_days(cellar, days, wine)
+  claim may_change(cellar, wine, blended_by_days(cellar, days, wine))
+
+  days_keep_wine(cellar, days, wine)
+}
+
+proof fn days_keep_wine(cellar: Cellar, days: [List<Step>], wine: WineId) {
+  require are_good_days(cellar, days)
+  claim wine_total(after_days(cellar, days), wine)
+    == wine_total(cellar.start, wine) + blended_by_days(cellar, days, wine)
+  claim may_change(cellar, wine, blended_by_days(cellar, days, wine))
+
+  last = days.last() else return
+  earlier = days[..days.size - 1]
+  days_keep_wine(cellar, earlier, wine)
+  steps_keep_wine(cellar, after_days(cellar, earlier), last, wine)
+}
+
+proof fn steps_keep_wine(cellar: Cellar, tanks: [Contents], day: [Step], wine: WineId) {
+  require are_allowed(cellar, tanks, day)
+  claim wine_total(after_steps(tanks, day), wine)
+    == wine_total(tanks, wine) + blended_by_steps(tanks, day, wine)
+  claim may_change(cellar, wine, blended_by_steps(tanks, day, wine))
+
+  last = day.last() else return
+  earlier = day[..day.size - 1]
+  steps_keep_wine(cellar, tanks, earlier, wine)
+  step_keeps_wine(cellar, after_steps(tanks, earlier), last, wine)
+}
+
+proof fn step_keeps_wine(cellar: Cellar, tanks: [Contents], step: Step, wine: WineId) {
+  require is_allowed(cellar, tanks, step)
+  claim wine_total(after_step(tanks, step), wine)
+    == wine_total(tanks, wine) + blended_by_step(tanks, step, wine)
+  claim may_change(cellar, wine, blended_by_step(tanks, step, wine))
+}
