@@ -31,7 +31,7 @@ pub data Cellar {
   smallest_harvest_tank: Liters,
   liters_per_day: Liters,
   washes_per_day: Size,
-} where start.size == tanks.size
+} where start.size == tanks.size and every id, tank in tanks { start[id].level() <= tank.capacity }
 
 // Returns none for an empty tank.
 pub fn Contents.wine(self) -> WineId? {

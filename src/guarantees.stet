@@ -66,3 +66,27 @@ proof fn step_keeps_wine(cellar: Cellar, tanks: [Contents], step: Step, wine: Wi
     == wine_total(tanks, wine) + blended_by_step(tanks, step, wine)
   claim may_change(cellar, wine, blended_by_step(tanks, step, wine))
 }
+
+pub spec fn is_within_capacity(cellar: Cellar, tanks: [Contents]) -> Bool {
+  tanks.size == cellar.tanks.size
+    and every id, tank in cellar.tanks { tanks[id].level() <= tank.capacity }
+}
+
+pub proof fn no_tank_overflows(cellar: Cellar, days: [List<Step>]) {
+  require are_good_days(cellar, days)
+  claim is_within_capacity(cellar, after_days(cellar, days))
+
+  last = days.last() else return
+  earlier = days[..days.size - 1]
+  no_tank_overflows(cellar, earlier)
+  steps_stay_within_capacity(cellar, after_days(cellar, earlier), last)
+}
+
+proof fn steps_stay_within_capacity(cellar: Cellar, tanks: [Contents], day: [Step]) {
+  require are_allowed(cellar, tanks, day), is_within_capacity(cellar, tanks)
+  claim is_within_capacity(cellar, after_steps(tanks, day))
+
+  if not day.is_empty() {
+    steps_stay_within_capacity(cellar, tanks, day[..day.size - 1])
+  }
+}
