@@ -1,7 +1,11 @@
 // Looks for reasons why no plan can exist. Each one is something that every plan would need, so a
 // reason is certain, but finding none doesn't mean that there's a plan.
-import ./cellar { Cellar, Tank, TankId, WineId }
+import ./audit { after_days, are_good_days, has_plan, keeps_rules }
+import ./cellar { Cellar, Contents, Tank, TankId, WineId }
 import ./combinations { Stock }
+import ./steps { Step, after_step, after_steps, are_allowed, is_allowed }
+
+part proofs/pumping
 
 // Wines that blends connect, and their liters once they're all racked. Most are a single wine. It's
 // generous to treat the others as one wine, which is the safe side to err on.
@@ -47,8 +51,14 @@ fn lots_of(cellar: Cellar) -> List<Lot> {
 }
 
 fn pumping_blockers(cellar: Cellar) -> List<Blocker> {
+  claim if has_plan(cellar) { result.is_empty() }
+
+  proof a_plan_needs_pumping(cellar)
   var found = List<Blocker>(), to_rack = 0
   for id, tank in cellar.tanks {
+    invariant to_rack == cellar.start[..id].sum(unracked)
+    invariant if has_plan(cellar) { found.is_empty() }
+
     contents = cellar.start[id]
     if contents.needs_racking() {
       to_rack += contents.clear_liters()
