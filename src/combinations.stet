@@ -1,5 +1,10 @@
 // Finds combinations of tanks that are large enough for a wine, and that it fills well enough.
 import ./cellar { Tank, TankId }
+import ./proofs/kinds {
+  Kind, is_among, kind_of, kinds_of, part_is_no_more, total_capacity, total_minimum, without_one,
+}
+
+part proofs/fits
 
 data Entry {
   id: TankId,
@@ -12,11 +17,25 @@ data Entry {
 // Tanks to choose from, largest first.
 pub type Stock { entries: List<Entry> }
 
+pub spec fn Stock.is_of(self, tanks: [Tank], ids: [TankId]) -> Bool {
+  are_in_order(tanks, @entries)
+    and is_permutation(entry_kinds(tanks, @entries), kinds_of(tanks, ids))
+}
+
 // Tanks with the same capacity and minimum are interchangeable, so of those, a combination always
 // takes the ones that come first in `ids`.
 pub fn Stock.new(tanks: [Tank], ids: [TankId]) -> Stock {
+  claim result.is_of(tanks, ids)
+
   var entries = List<Entry>(), total = 0
-  for position, id in reverse ids.sorted_by(each => (-tanks[each].capacity, tanks[each].minimum)) {
+  sorted = ids.sorted_by(each => (-tanks[each].capacity, tanks[each].minimum))
+  spec all = kinds_of(tanks, sorted)
+  for position, id in reverse sorted {
+    invariant entries.size == sorted.size - position and total == total_capacity(all[position..])
+    invariant every at, entry in entries {
+      entry.id == sorted[sorted.size - 1 - at] and describes(entry, all, sorted.size - 1 - at)
+    }
+
     tank = tanks[id]
     total += tank.capacity
     var next_kind: Size = position + 1
@@ -36,6 +55,7 @@ pub fn Stock.new(tanks: [Tank], ids: [TankId]) -> Stock {
   }
 
   entries.reverse()
+  prove entry_kinds(tanks, entries) == all
   Stock { entries }
 }
 
@@ -60,10 +80,24 @@ pub type Fits {
   position: Size = 0,  // The next entry to try.
 }
 
+pub spec data Combination { ids: List<TankId> }
+
+// Whether `next` has yet to return this combination, and will if it's given enough effort.
+pub spec fn Fits.will_find(self, goal: Combination) -> Bool {
+  is_ahead(@entries, @chosen, @position, @capacity_missing, @wine_left, goal.ids)
+}
+
+pub spec fn Stock.will_find(self, liters: Int, available: Int, goal: Combination) -> Bool {
+  leads_to(@entries, [], 0, liters, available, goal.ids)
+}
+
 // Looks for tanks that hold `liters` or more, and whose minimums add up to `available` or less. No
 // combination has a tank that it could do without.
 pub fn Stock.fits(self, liters: Int, available: Int) -> Fits {
   require liters > 0
+  claim every goal: Combination {
+    result.will_find(goal) == @will_find(liters, available, goal)
+  }
 
   Fits { entries: @entries, capacity_missing: liters, wine_left: available }
 }
@@ -71,7 +105,18 @@ pub fn Stock.fits(self, liters: Int, available: Int) -> Fits {
 // Each tank that's tried uses up one unit of `effort`. Returns none if there are no more
 // combinations, or if the effort has run out.
 pub fn Fits.next(edit self, edit effort: Int) -> List<TankId>? {
+  claim effort <= old effort
+  claim every goal: Combination {
+    if (old self).will_find(goal) {
+      if result is some(ids) { ids == goal.ids or @will_find(goal) } else { effort <= 0 }
+    }
+  }
+
   while effort > 0 {
+    invariant every goal: Combination {
+      if (old self).will_find(goal) { @will_find(goal) }
+    }
+
     effort -= 1
     if @position == @entries.size or @entries[@position].capacity_from_here < @capacity_missing {
       if @chosen.is_empty() { return none }
