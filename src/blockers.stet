@@ -2,10 +2,13 @@
 // reason is certain, but finding none doesn't mean that there's a plan.
 import ./audit { after_days, are_good_days, has_plan, keeps_rules }
 import ./cellar { Cellar, Contents, Tank, TankId, WineId }
-import ./combinations { Stock }
+import ./combinations { Combination, Stock }
+import ./proofs/kinds {
+  Kind, is_among, kind_of, kinds_of, part_is_no_more, total_capacity, total_minimum,
+}
 import ./steps { Step, after_step, after_steps, are_allowed, is_allowed }
 
-part proofs/pumping
+part proofs/layouts, proofs/pumping
 
 // Wines that blends connect, and their liters once they're all racked. Most are a single wine. It's
 // generous to treat the others as one wine, which is the safe side to err on.
@@ -100,14 +103,26 @@ fn racking_blockers(cellar: Cellar, lots: [Lot], effort: Int) -> List<Blocker> {
 
 // These get more general as they go, and the later ones would only repeat the earlier ones.
 fn layout_blockers(cellar: Cellar, lots: [Lot], effort: Int) -> List<Blocker> {
+  claim if has_layout(cellar, lots, cellar.tank_ids())
+      and has_layout(Cellar { ..cellar, room_needed: 0 }, lots, cellar.tank_ids()) {
+    result.is_empty()
+  }
+
   var found = List<Blocker>()
   ids = cellar.tank_ids()
+  proof what_a_layout_shows(cellar, lots, ids)
   air = cellar.tanks.sum(tank => Int(tank.capacity)) - lots.sum(lot => lot.liters)
   most = min(air, cellar.tanks.sum(tank => Int(cellar.room_in(tank))))
   if most < cellar.room_needed { found.push(:too_little_space(most)) }
 
   stock = Stock(cellar.tanks, ids)
-  for lot in lots {
+  for done, lot in lots {
+    invariant if has_layout(cellar, lots, ids) {
+      found.is_empty() and has_layout(cellar, lots[done..], ids)
+    }
+
+    proof some_fit_leads_on(cellar, lots[done..], ids, stock)
+    proof what_a_layout_shows(cellar, lots[done..], ids)
     var left = effort / lots.size
     if not has_fit(stock, lot.liters, lot.liters, edit left) and left > 0 {
       found.push(:no_combination(lot, nearest_fits(cellar, stock, lot.liters, effort / lots.size)))
@@ -147,12 +162,18 @@ fn first_where(low: Int, high: Int, holds: fn(Int) -> Bool) -> Int {
 
 // It's only true if every way was tried before the effort ran out.
 fn has_no_layout(cellar: Cellar, lots: [Lot], free: [TankId], effort: Int) -> Bool {
+  claim if has_layout(cellar, lots, free) { not result }
+
   var left = effort
   not finds_layout(cellar, lots, free, edit left) and left > 0
 }
 
 // Gives each lot some of the free tanks, and leaves room for the harvest in the rest.
 fn finds_layout(cellar: Cellar, lots: [Lot], free: [TankId], edit effort: Int) -> Bool {
+  claim effort <= old effort
+  claim if has_layout(cellar, lots, free) { result or effort <= 0 }
+
+  proof what_a_layout_shows(cellar, lots, free)
   effort -= 10 * free.size
   air = free.sum(id => Int(cellar.tanks[id].capacity)) - lots.sum(lot => lot.liters)
   room = free.sum(id => Int(cellar.room_in(cellar.tanks[id])))
@@ -161,7 +182,14 @@ fn finds_layout(cellar: Cellar, lots: [Lot], free: [TankId], edit effort: Int) -
 
   stock = Stock(cellar.tanks, free)
   var fits = stock.fits(lot.liters, lot.liters)
+  proof some_fit_leads_on(cellar, lots, free, stock)
   while fits.next(edit effort) is some(taken) {
+    invariant if effort > 0 and has_layout(cellar, lots, free) {
+      any goal: Combination {
+        fits.will_find(goal) and has_layout(cellar, lots[1..], untaken(free, goal.ids))
+      }
+    }
+
     if finds_layout(cellar, lots[1..], free.filter(id => not taken.has(id)), edit effort) {
       return true
     }
