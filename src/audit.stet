@@ -165,6 +165,7 @@ pub fn check(cellar: Cellar, proposal: [List<Step>]) -> Plan {
     invariant tanks == after_days(cellar, proposal[..done])
     invariant are_good_days(cellar, proposal[..done])
     invariant days.size == done
+    invariant clear_total(tanks) == clear_total(cellar.start)  // No day loses any wine.
     invariant every at, each in days { each.night == after_days(cellar, proposal[..at + 1]) }
 
     work_day(cellar, edit tanks, day)
@@ -175,5 +176,14 @@ pub fn check(cellar: Cellar, proposal: [List<Step>]) -> Plan {
   if tanks.any(each => each.needs_racking()) { fail Breach.not_racked }
   if harvest_room(cellar, tanks) < cellar.room_needed { fail Breach.too_little_room }
 
+  // At the start and at the end, what isn't clear wine is sediment.
+  proof level_is_wine_and_sediment(cellar.start)
+  proof level_is_wine_and_sediment(tanks)
+  prove tanks.sum(each => Int(each.sediment())) == 0
   Plan { days, end: tanks }
+}
+
+proof fn level_is_wine_and_sediment(tanks: [Contents]) {
+  claim tanks.sum(each => each.level())
+    == clear_total(tanks) + tanks.sum(each => Int(each.sediment()))
 }

@@ -1,14 +1,15 @@
 // Looks for reasons why no plan can exist. Each one is something that every plan would need, so a
 // reason is certain, but finding none doesn't mean that there's a plan.
-import ./audit { after_days, are_good_days, has_plan, keeps_rules }
-import ./cellar { Cellar, Contents, Tank, TankId, WineId }
+import ./audit { after_days, are_good_days, has_plan, is_ready, keeps_rules }
+import ./cellar { Blend, Cellar, Contents, Tank, TankId, WineId }
 import ./combinations { Combination, Stock }
+import ./guarantees { is_within_capacity }
 import ./proofs/kinds {
   Kind, is_among, kind_of, kinds_of, part_is_no_more, total_capacity, total_minimum,
 }
 import ./steps { Step, after_step, after_steps, are_allowed, is_allowed }
 
-part proofs/layouts, proofs/pumping
+part proofs/layouts, proofs/lots, proofs/pumping
 
 // Wines that blends connect, and their liters once they're all racked. Most are a single wine. It's
 // generous to treat the others as one wine, which is the safe side to err on.
@@ -25,6 +26,8 @@ pub type Blocker =
   | no_layout_with_room
 
 pub fn find(cellar: Cellar, effort: Int) -> List<Blocker> {
+  claim if has_plan(cellar) { result.is_empty() }
+
   lots = lots_of(cellar)
   pumping_blockers(cellar)
     + racking_blockers(cellar, lots, effort)
@@ -33,24 +36,34 @@ pub fn find(cellar: Cellar, effort: Int) -> List<Blocker> {
 
 // Largest first, since those have the fewest combinations to choose from.
 fn lots_of(cellar: Cellar) -> List<Lot> {
+  claim are_lots_of(cellar, result)
+
   var lot_of = List.filled_by(cellar.wines.size, wine => wine)
-  for blend in cellar.blends {
+  for done, blend in cellar.blends {
+    invariant joins(lot_of, cellar.blends[..done])
+
     joined = blend.parts.map(part => lot_of[part])
     leader = lot_of[blend.wine]
-    for edit lot in lot_of {
-      if joined.has(lot) { lot = leader }
-    }
+    lot_of = lot_of.map(lot => if joined.has(lot) { leader } else { lot })
   }
 
   var lots = Map<Int, Lot>()
-  for contents in cellar.start {
+  for done, contents in cellar.start {
+    invariant every number, lot in lots { number_of(lot_of, lot) == number }
+    invariant every number: Int {
+      (lots.get(number)?.liters else 0) == lot_total(lot_of, cellar.start[..done], number)
+    }
+
     wine = contents.wine() else continue
     edit lot = lots.get_or_insert(lot_of[wine], Lot { wines: [], liters: 0 })
     lot.wines.push_unique(wine)
     lot.liters += contents.clear_liters()
   }
 
-  lots.values().sorted_by(lot => -lot.liters)
+  prove holds_lots(cellar, lot_of, lots.values(), cellar.start)
+  sorted = lots.values().sorted_by(lot => -lot.liters)
+  prove holds_lots(cellar, lot_of, sorted, cellar.start)
+  sorted
 }
 
 fn pumping_blockers(cellar: Cellar) -> List<Blocker> {
@@ -84,6 +97,9 @@ fn pumping_blockers(cellar: Cellar) -> List<Blocker> {
 
 // When a tank is drained, all the wine is in the others, though they needn't be well filled.
 fn racking_blockers(cellar: Cellar, lots: [Lot], effort: Int) -> List<Blocker> {
+  proved require are_lots_of(cellar, lots)
+  claim if has_plan(cellar) { result.is_empty() }
+
   daytime = Cellar {
     ..cellar,
     tanks: cellar.tanks.map(tank => Tank { ..tank, minimum: 0 }),
@@ -91,6 +107,14 @@ fn racking_blockers(cellar: Cellar, lots: [Lot], effort: Int) -> List<Blocker> {
   }
 
   racked = cellar.tank_ids().filter(id => cellar.start[id].needs_racking())
+  prove every tank in racked {
+    if has_plan(cellar) {
+      has_layout(daytime, lots, cellar.tank_ids().filter(id => id != tank))
+    }
+  } by {
+    racking_needs_a_layout(cellar, daytime, lots, cellar.tank_ids(), tank)
+  }
+
   racked.filter_map(tank => {
     others = cellar.tank_ids().filter(id => id != tank)
     if has_no_layout(daytime, lots, others, effort / racked.size) {
@@ -103,13 +127,13 @@ fn racking_blockers(cellar: Cellar, lots: [Lot], effort: Int) -> List<Blocker> {
 
 // These get more general as they go, and the later ones would only repeat the earlier ones.
 fn layout_blockers(cellar: Cellar, lots: [Lot], effort: Int) -> List<Blocker> {
-  claim if has_layout(cellar, lots, cellar.tank_ids())
-      and has_layout(Cellar { ..cellar, room_needed: 0 }, lots, cellar.tank_ids()) {
-    result.is_empty()
-  }
+  proved require are_lots_of(cellar, lots)
+  claim if has_plan(cellar) { result.is_empty() }
 
   var found = List<Blocker>()
   ids = cellar.tank_ids()
+  proof a_plan_ends_in_a_layout(cellar, cellar, lots, ids)
+  proof a_plan_ends_in_a_layout(cellar, Cellar { ..cellar, room_needed: 0 }, lots, ids)
   proof what_a_layout_shows(cellar, lots, ids)
   air = cellar.tanks.sum(tank => Int(tank.capacity)) - lots.sum(lot => lot.liters)
   most = min(air, cellar.tanks.sum(tank => Int(cellar.room_in(tank))))

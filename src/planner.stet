@@ -29,6 +29,7 @@ pub fn usual_effort(cellar: Cellar) -> Int { 200_000_000 + 5_000 * cellar.tanks.
 
 pub fn decide(cellar: Cellar, effort: Int) -> Verdict {
   claim if result is :planned(plan) { plan.is_for(cellar) }
+  claim if result is :impossible(reasons) { not audit.has_plan(cellar) and not reasons.is_empty() }
   claim if result is :not_found(_, some(remedy)) { audit.has_plan(remedy.applied_to(cellar)) }
 
   reasons = blockers.find(cellar, effort / 10)

@@ -5,9 +5,12 @@ part of blockers
 spec data Split { group: List<Kind>, rest: List<Kind> }
 spec data Layout { splits: List<Split> }
 
+spec fn is_fit(group: [Kind], liters: Int) -> Bool {
+  total_minimum(group) <= liters <= total_capacity(group)
+}
+
 spec fn suits(split: Split, lot: Lot, free: [Kind]) -> Bool {
-  is_among(split.group + split.rest, free)
-    and total_minimum(split.group) <= lot.liters <= total_capacity(split.group)
+  is_among(split.group + split.rest, free) and is_fit(split.group, lot.liters)
 }
 
 spec fn room_of(cellar: Cellar, kind: Kind) -> Int {
