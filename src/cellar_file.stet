@@ -152,7 +152,7 @@ fn Draft.into_cellar(edit self) -> Cellar {
   harvest_day = @harvest else fail missing("harvest")
   Cellar {
     tanks: @tanks.map((_, tank) => {
-      minimum = (tank.capacity * (tank.min_fill else min_fill)).ceil_div(100)
+      minimum = minimum_liters(tank.capacity, tank.min_fill else min_fill)
       Tank { name: tank.name, capacity: tank.capacity, minimum }
     }),
     start: @tanks.map((_, tank) => tank.contents),
@@ -165,6 +165,12 @@ fn Draft.into_cellar(edit self) -> Cellar {
     liters_per_day: @pump else fail missing("pump"),
     washes_per_day: @washes else fail missing("washes"),
   }
+}
+
+fn minimum_liters(capacity: Liters, min_fill: Percent) -> Liters {
+  claim every level: Liters { (level >= result) == (level * 100 >= capacity * min_fill) }
+
+  (capacity * min_fill).ceil_div(100)
 }
 
 // A part that's in no tank and isn't a blend is most likely misspelled.
@@ -216,6 +222,20 @@ fn Draft.is_open(self, date: time.Date) -> Bool {
 }
 
 fn Draft.workdays(self, start: time.Date, harvest: time.Date) -> List<time.Date> {
+  claim if succeeds {
+    every date: time.Date {
+      result.has(date)
+        == (start <= date < harvest
+          and not @closed_dates.has(date)
+          and not @closed_weekdays.has(date.weekday()))
+    }
+  }
+
+  // The first night follows a day of work, and no date comes twice, which would double its limits.
+  claim if succeeds {
+    result.first() == start and every at in 1..result.size { result[at - 1] < result[at] }
+  }
+
   if harvest <= start {
     fail Mistake { line: none, message: "harvest has to come after start" }
   }

@@ -55,6 +55,8 @@ test mistake_in {
   "tank A 1000000001"                   =>
     `line 7: expected a size in liters from 1 to 1000000000, but found "1000000001"`
   "tank A 5 min-fill 101%"              => `line 7: expected a whole percentage from 0% to 100%, but found "101%"`
+  "tank A 5 min-fill 50"                => `line 7: expected a whole percentage from 0% to 100%, but found "50"`
+  "rak A loss 1"                        => `line 7: expected start, harvest, closed, room, min-fill, pump, washes, tank, rack or blend, but found "rak"`
   "tank A 5 holds 6 Red"                => "line 7: A can't hold more than its 5 liters"
   "tank A 5 holds 5 Lot #5"             => `line 7: expected the end of the line, but found "#5"`
   "tank A 5\ntank a 6"                  => "line 8: there's already a tank a"
@@ -104,4 +106,14 @@ test "there has to be a day to work on" {
     message: "harvest has to come after start",
     ..,
   }
+}
+
+test "a date has to exist" {
+  expect parse(settings.replace("09-07", "09-31") + "tank A 5") fails Mistake { line: some(2), .. }
+}
+
+// If bad bytes were replaced, these two wines would get the same name, and could be mixed.
+test "a file that isn't UTF-8 is refused" {
+  latin1 = concat([settings, "tank A 5 holds 5 Ros", [0xe9], "\ntank B 5 holds 5 Ros", [0xe8]])
+  expect parse(latin1) fails Mistake { message: "the file isn't UTF-8 text", .. }
 }
