@@ -40,3 +40,9 @@ expect_text err 'no such file or folder'
 
 expect_exit 0 "$PROGRAM" --help
 expect_text out usage
+
+# Orders that were cut short mustn't look like a whole plan.
+if [ -w /dev/full ]; then
+  expect_exit 3 sh -c '"$PROGRAM" cellar.txt > /dev/full'
+  expect_text err 'the output is incomplete'
+fi
