@@ -40,6 +40,7 @@ fn lots_of(cellar: Cellar) -> List<Lot> {
 
   var lot_of = List.filled_by(cellar.wines.size, wine => wine)
   for done, blend in cellar.blends {
+    // Joining two lots never parts the wines of an earlier blend.
     invariant joins(lot_of, cellar.blends[..done])
 
     joined = blend.parts.map(part => lot_of[part])
@@ -60,7 +61,6 @@ fn lots_of(cellar: Cellar) -> List<Lot> {
     lot.liters += contents.clear_liters()
   }
 
-  prove holds_lots(cellar, lot_of, lots.values(), cellar.start)
   sorted = lots.values().sorted_by(lot => -lot.liters)
   prove holds_lots(cellar, lot_of, sorted, cellar.start)
   sorted
@@ -73,7 +73,6 @@ fn pumping_blockers(cellar: Cellar) -> List<Blocker> {
   var found = List<Blocker>(), to_rack = 0
   for id, tank in cellar.tanks {
     invariant to_rack == cellar.start[..id].sum(unracked)
-    invariant if has_plan(cellar) { found.is_empty() }
 
     contents = cellar.start[id]
     if contents.needs_racking() {

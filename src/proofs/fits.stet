@@ -154,7 +154,4 @@ pub proof fn no_fit_is_missed(
   }
 
   pick_is_found(tanks, stock.entries, [], 0, liters, available, wanted)
-  prove stock.will_find(liters, available, Combination {
-    ids: pick(tanks, stock.entries, 0, liters, wanted),
-  })
 }

@@ -34,7 +34,5 @@ pub proof fn part_is_no_more(group: [Kind], all: [Kind], amount: fn(Kind) -> Int
   decreases group.size
 
   last = group.last() else return
-  prove group.count_of(last) > 0
-  prove all.has(last)
   part_is_no_more(group[..group.size - 1], without_one(all, last), amount)
 }

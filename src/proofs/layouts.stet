@@ -60,7 +60,6 @@ proof fn more_tanks_do_no_harm(
   claim has_layout(cellar, lots, free)
 
   part_is_no_more(used, kinds_of(cellar.tanks, free), kind => room_of(cellar, kind))
-  prove is_layout(cellar, lots, kinds_of(cellar.tanks, free), Layout { splits }.splits)
 }
 
 proof fn what_a_layout_shows(cellar: Cellar, lots: [Lot], free: [TankId]) {
@@ -103,8 +102,6 @@ proof fn only_the_taken_are_lost(tanks: [Tank], free: [TankId], taken: [TankId],
     only_the_taken_are_lost(tanks, earlier, taken.without(at), kind)
     prove every id in earlier { taken.without(at).has(id) == taken.has(id) }
     filter_same(earlier, id => not taken.without(at).has(id), id => not taken.has(id))
-    prove untaken(earlier, taken) == untaken(free, taken)
-    prove kinds_of(tanks, taken.without(at)) == kinds_of(tanks, taken).without(at)
   } else {
     only_the_taken_are_lost(tanks, earlier, taken, kind)
   }

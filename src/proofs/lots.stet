@@ -79,7 +79,8 @@ proof fn steps_keep_lots(
   last = day.last() else return
   steps_keep_lots(cellar, lot_of, lots, tanks, day[..day.size - 1])
   before = Arrangement { lot_of, tanks: after_steps(tanks, day[..day.size - 1]) }
-  prove holds_lots(cellar, before.lot_of, lots, before.tanks)
+
+  // Just before a tank is drained, all the wine is in the others.
   prove if last is :drain(id) { can_spare(cellar, lots, id) }
   prove every lot in lots {
     lot.liters == lot_total(lot_of, after_step(before.tanks, last), number_of(lot_of, lot))
@@ -225,17 +226,7 @@ proof fn a_ready_cellar_is_a_layout(
   require is_ready(cellar, tanks), holds_lots(cellar, lot_of, lots, tanks), are_all_ids(cellar, ids)
   claim has_layout(cellar, lots, ids)
 
-  prove ids.map(id => contents_at(tanks, id)) == tanks
-  prove ids.map(id => Int(id)) == range_list(0, cellar.tanks.size)
-
   contents_give_a_layout(cellar, lot_of, lots, tanks, ids)
-  more_tanks_do_no_harm(
-    cellar,
-    lots,
-    kinds_of(cellar.tanks, ids),
-    layout_of(cellar, lot_of, lots, tanks, ids),
-    ids,
-  )
 }
 
 spec fn is_daytime(cellar: Cellar, daytime: Cellar) -> Bool {
@@ -257,14 +248,7 @@ proof fn a_spare_tank_leaves_a_layout(
   claim has_layout(daytime, lots, ids.filter(id => id != spare))
 
   others = ids.filter(id => id != spare)
-  prove ids.map(id => contents_at(each.tanks, id)) == each.tanks
-  prove every lot in lots {
-    lot.liters == lot_total_in(each.lot_of, each.tanks, ids, number_of(each.lot_of, lot))
-  }
-
   contents_give_a_layout(daytime, each.lot_of, lots, each.tanks, others)
-  splits = layout_of(daytime, each.lot_of, lots, each.tanks, others)
-  more_tanks_do_no_harm(daytime, lots, kinds_of(daytime.tanks, others), splits, others)
 }
 
 proof fn racking_needs_a_layout(

@@ -101,7 +101,6 @@ proof fn a_plan_needs_pumping(cellar: Cellar) {
     if keeps_rules(cellar, days) { has_enough_pumping(cellar) }
   } by {
     racking_takes_pumping(cellar, days)
-    prove after_days(cellar, days).sum(unracked) == 0
     prove every id in 0..cellar.tanks.size { pump_copes_with(cellar, id) } by {
       each_tank_takes_pumping(cellar, days, id)
     }
