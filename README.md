@@ -50,22 +50,39 @@ tanks takes a few seconds, and one of 1,000 about half a minute, or longer if it
 
 ## How far it's been checked
 
-**Checked on every run.** The search only proposes a plan. An audit (src/audit.stet and
-src/steps.stet) works through it, and nothing that the audit refuses is printed.
+**Checked on every run.** The search only proposes a plan. An audit works through it, and through
+the plan behind any advice that "there is a plan with" more days or higher limits. If the audit
+refused one, the program would stop with an error and print no orders.
 
-**Proved,** of each step and each plan that the audit accepts:
-- The tanks end with all that they began with, less exactly the declared sediment. No pump
-  overflows a tank, and only an order to blend changes how much clear wine there is of any one kind.
+**Proved.** `keeps_rules` in src/audit.stet and `is_allowed` in src/steps.stet state these rules for
+a plan's own steps, taken in order. The audit never accepts a plan that breaks one, and never refuses
+a plan that keeps them all.
+- No pump overflows a tank or draws its sediment, and only sediment is drained.
 - Wine only goes into a washed tank, an empty one that last held the same wine, one that holds the
   same wine off its sediment, or an approved blend.
 - Every night, each tank with wine in it meets its minimum.
 - No day goes over the limits on pumping and washing, and there are no more days than working days.
 - At the end, no tank that was listed is on its sediment, and the harvest has its room.
 
+These are proved too:
+- Each wine ends with what it began with, less its declared sediment, plus or minus exactly what the
+  orders to blend moved. Only an approved blend can gain liters that way, and only one of its wines
+  can give them up.
+- When a cellar file gives exit code 0, all that's printed is the report of a plan that keeps the
+  rules for the cellar that was read from it.
+- The planner only decides that no plan is possible if no sequence of steps, in whole liters, keeps
+  the rules.
+- A percentage becomes the fewest whole liters that meet it. The working days are exactly the open
+  days from the start until the harvest, each once and in order.
+
+The proofs don't say that the program finishes, or that it never stops with an error.
+
 **Only tested:**
-- Reading the file, which includes working out the minimums in liters and the working days.
-- The printed text. A script follows the orders for two large cellars by its own rules, and compares
-  the result with the printed map.
-- That the search finds a plan when there is one, that it doesn't blend needlessly, and that "No
-  plan is possible" is true. These are compared with an exhaustive model, on tiny cellars. The
-  search does miss a few plans, even there.
+- The rest of reading the file: its words, names and numbers, and which tank each belongs to.
+- The printed text. A script follows the orders by its own rules, and checks each name, level, date
+  and daily total, the map and the accounts. It's given two large cellars, and 300 small ones with
+  nested blends and tanks that have their own minimums, of which about half have a plan.
+- What's printed when there's no plan: which reasons are given, their figures, and the closest
+  attempt.
+- That the search finds a plan when there is one, and that it doesn't blend needlessly. These are
+  compared with an exhaustive model, on tiny cellars. The search does miss a few plans, even there.
