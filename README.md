@@ -82,7 +82,7 @@ The proofs don't say that the program finishes, or that it never stops with an e
 - The printed text. A script follows the orders by its own rules, and checks each name, level, date
   and daily total, the map and the accounts. It's given two large cellars, and 300 small ones with
   nested blends and tanks that have their own minimums, of which about half have a plan.
-- What's printed when there's no plan: which reasons are given, their figures, and the closest
-  attempt.
+- That an impossible job is recognized as one, which it isn't always, and what's printed when
+  there's no plan: the reasons, their figures and the closest attempt.
 - That the search finds a plan when there is one, and that it doesn't blend needlessly. These are
   compared with an exhaustive model, on tiny cellars. The search does miss a few plans, even there.
