@@ -69,6 +69,37 @@ test "two remnants share a tank, but only if their blend is approved" with scena
   })
 }
 
+// The Syrah has to join the Gamay, but the Merlot can be racked on its own.
+const one_blend_needed = """
+  start 2027-09-01
+  harvest 2027-09-03
+  room 200
+  min-fill 95%
+  pump 2500
+  washes 3
+  tank A 500 dirty
+  tank B 2000 holds 1050 Gamay
+  tank C 500 min-fill 100% holds 450 Syrah
+  tank D 1000 holds 1000 Merlot
+  tank E 1000 min-fill 100% dirty
+  rack C loss 30
+  rack D loss 0
+
+  """
+
+test "a wine isn't blended just because another one has to be" with scenarios {
+  blends = each(
+    "blend Rouge of Syrah Gamay\nblend Clairet of Merlot Gamay",
+    "blend Rouge of Syrah Gamay Merlot",
+  )
+  with_tool(() => {
+    result = run_command("-", input: one_blend_needed + blends)
+    expect result.exit_code == 0
+    expect result.stdout.lines().first_where(line => line.starts_with("  Merlot"))
+      == "  Merlot        1,000 L                         1,000 L"
+  })
+}
+
 fn blocked(lines: [Str]) -> CommandResult {
   CommandResult { exit_code: 1, stdout: lines.join("\n") + "\n" }
 }
