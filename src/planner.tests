@@ -1,6 +1,7 @@
+import ./cellar { Blend, WineId }
 import ./model
 import ./planted { tight_cellar }
-import ./samples { house_red, tiny_cellar, tiny_cellar_with_blends }
+import ./samples { house_red, merlot, syrah, tiny_cellar, tiny_cellar_with_blends, white }
 
 const test_effort = 3_000_000
 
@@ -30,6 +31,53 @@ test "it never blends when the wines can be kept apart" {
   }
 
   expect blended_plans > 5
+}
+
+// Each wine that the plan puts into a blend, with that blend.
+fn blendings(cellar: Cellar, plan: Plan) -> List<(WineId, WineId)> {
+  var contents = copy cellar.start, found = List<(WineId, WineId)>()
+  for step in plan.days.flat_map(day => day.steps) {
+    wines = step.tanks().filter_map(id => contents[id].wine())
+    steps.apply(cellar, edit contents, step)
+    :pump(pump) = step else continue
+    mix = contents[pump.target].wine() else panic("the tank has just been filled")
+    for wine in wines {
+      if wine != mix { found.push_unique((wine, mix)) }
+    }
+  }
+
+  found
+}
+
+fn approving_only(cellar: Cellar, kept: [(WineId, WineId)]) -> Cellar {
+  var stricter = copy cellar
+  stricter.blends = cellar.blends.map(blend => {
+    Blend { ..blend, parts: blend.parts.filter(wine => kept.has((wine, blend.wine))) }
+  })
+
+  stricter
+}
+
+test "a wine only goes into a blend if the plan's other blending isn't enough" {
+  set_time_limit(120s)
+  of_all_three = Blend { wine: house_red, parts: [merlot, syrah, white] }
+  var plans = 0
+  for seed in 0..4000 {
+    unblended = Cellar { ..tiny_cellar(seed), blends: [] }
+    if blockers.find(unblended, test_effort).is_empty() { continue }
+    for cellar in [tiny_cellar_with_blends(seed), Cellar { ..unblended, blends: [of_all_three] }] {
+      :planned(plan) = decide(cellar, test_effort) else continue
+      made = blendings(cellar, plan)
+      if made.size <= 2 { continue }
+      plans += 1
+      for left_out in made {
+        stricter = approving_only(cellar, made.filter(each => each != left_out))
+        expect (seed, model.has_plan(stricter)) == (seed, false)
+      }
+    }
+  }
+
+  expect plans > 30
 }
 
 test "a remedy that's offered really gives a plan" {
