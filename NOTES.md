@@ -5,7 +5,7 @@ SPEC.md is a brief, so these were decided without the owner.
 
 - **Is an approved blend a permission or an order?** It's taken as a permission, in any proportions
   and for any two or more of its wines. Blending can't be undone, so the planner only blends when
-  it finds no plan that keeps every wine apart.
+  it finds no plan that keeps every wine apart. It then tries to leave each wine out of its blend.
 - **Is racking asked for by wine or by tank?** By tank, since each tank has its own sediment and
   its own declared loss.
 - **What counts as space for the harvest?** Whole tanks that are empty and washed on the evening

@@ -33,7 +33,7 @@ in the file or the command, and 3 if the output was lost.
 | `tank A2 10000 holds 9900 Syrah` | A tank with wine in it. The liters include any sediment. |
 | `tank F1 2000 min-fill 20% holds 600 Rosé` | A tank with its own minimum, such as one with a floating lid. |
 | `rack A2 loss 250` | Draw this tank's wine off its sediment, which is the declared loss. |
-| `blend "House red" of Merlot Syrah` | These wines may be mixed, in any proportions, if there's no plan found without it. |
+| `blend "House red" of Merlot Syrah` | These wines may be mixed, in any proportions. A wine is left out if a plan is found with just the rest of the blending. |
 
 The first six are required, once each, and lines may come in any order. Numbers are whole, have no
 separators, and go up to a billion. Put quotes around a name with spaces. A comment begins with a

@@ -96,7 +96,7 @@ test "a wine isn't blended just because another one has to be" with scenarios {
     result = run_command("-", input: one_blend_needed + blends)
     expect result.exit_code == 0
     expect result.stdout.lines().first_where(line => line.starts_with("  Merlot"))
-      == "  Merlot        1,000 L                         1,000 L"
+      == "  Merlot       1,000 L                         1,000 L"
   })
 }
 

@@ -1,8 +1,9 @@
 // Decides what the cellar master is told: a plan that has passed the audit, or what blocked one.
+import ./approvals
 import ./audit { Plan }
 import ./blockers { Blocker }
 import ./cellar { Cellar, Contents, Liters, max_liters }
-import ./search { Outcome }
+import ./search { Outcome, Proposal }
 import ./steps { Step }
 
 pub type Verdict =
@@ -36,7 +37,7 @@ pub fn decide(cellar: Cellar, effort: Int) -> Verdict {
   if not reasons.is_empty() { return :impossible(reasons) }
 
   match search_blending_last(cellar, effort) {
-    :found(proposal) => :planned(audited(cellar, proposal.days))
+    :found(proposal) => :planned(audited(cellar, with_less_blending(cellar, proposal.days, effort)))
     :stuck(closest) => look_for_remedy(cellar, closest, effort / 4)
   }
 }
@@ -44,12 +45,40 @@ pub fn decide(cellar: Cellar, effort: Int) -> Verdict {
 // Blending can't be undone, so it's only tried when the wines can't be kept apart.
 fn search_blending_last(cellar: Cellar, effort: Int) -> Outcome {
   unblended = Cellar { ..cellar, blends: [] }
-  if not cellar.blends.is_empty() and blockers.find(unblended, effort / 10).is_empty() {
-    outcome = search.run(unblended, effort)
-    if outcome is :found(_) { return outcome }
+  if not cellar.blends.is_empty() and search_unless_blocked(unblended, effort) is some(proposal) {
+    return :found(proposal)
   }
 
   search.run(cellar, effort)
+}
+
+fn search_unless_blocked(cellar: Cellar, effort: Int) -> Proposal? {
+  if not blockers.find(cellar, effort / 10).is_empty() { return none }
+  :found(proposal) = search.run(cellar, effort) else return none
+  proposal
+}
+
+// If more wines than this go into blends, their retries share the effort of this many searches.
+const max_full_retries = 4
+
+// One wine's need for a blend is no reason to blend another. So for each wine that goes into a
+// blend, this looks for a plan with only the rest of the blending.
+fn with_less_blending(
+  cellar: Cellar,
+  take days: List<List<Step>>,
+  effort: Int,
+) -> List<List<Step>> {
+  at_first = approvals.used_by(cellar, days)
+  effort_each = effort * max_full_retries / max(at_first.size, max_full_retries)
+  for approval in at_first {
+    used = approvals.used_by(cellar, days)
+    if not used.has(approval) { continue }
+    stricter = approvals.limited_to(cellar, used.filter(each => each != approval))
+    proposal = search_unless_blocked(stricter, effort_each) else continue
+    days = proposal.days
+  }
+
+  days
 }
 
 fn audited(cellar: Cellar, days: [List<Step>]) -> Plan {
@@ -66,11 +95,13 @@ fn look_for_remedy(cellar: Cellar, closest: [Contents], effort: Int) -> Verdict 
   ] {
     :found(proposal) = search.run(eased, effort) else continue
     days = without_spare_days(eased, proposal.days)
-    return :planned(audit.check(cellar, days) catch _ {
+    _ = audit.check(cellar, days) catch _ {
       remedy = remedy_for(cellar, days)
       _ = audited(remedy.applied_to(cellar), days)  // The user will be told that this works.
       return :not_found(closest, remedy)
-    })
+    }
+
+    return :planned(audited(cellar, with_less_blending(cellar, days, effort)))
   }
 
   :not_found(closest, none)
