@@ -71,3 +71,29 @@ test "a plan that needs one blend doesn't take another as a shortcut" {
   end = audit.check(cellar, days).end
   expect end.sum(each => if each.wine() == house_red { each.level() } else { 0 }) <= 100
 }
+
+// The first tank is the only one that's large enough for the harvest, and only the second can take
+// its wine. Both have floating lids. The small tanks need no work.
+fn with_slow_tank(liters: Liters, liters_per_day: Liters, small_tanks: Size) -> Cellar {
+  var tanks: List<(Liters, Contents)> = [(50_000, :filled(house_red, liters)), (45_000, :clean)]
+  for id in 0..small_tanks {
+    size = 2000 + 10 * id
+    tanks.push((size, if id % 4 == 0 { :clean } else { :filled(id % 3, size - 10) }))
+  }
+
+  var cellar = cellar_of(tanks)
+  for id in 0..2 { cellar.tanks[id].minimum = 500 }
+  Cellar {
+    ..cellar,
+    blends: [],
+    workdays: List.filled(liters.ceil_div(liters_per_day), cellar.workdays[0]),
+    room_needed: 50_000,
+    smallest_harvest_tank: 50_000,
+    liters_per_day,
+  }
+}
+
+test "a tank with a floating lid is emptied for the harvest over three days" {
+  days = plan(with_slow_tank(30_000, liters_per_day: 10_000, small_tanks: 20))
+  expect days?.map(day => liters_pumped(day)) == [10_000, 10_000, 10_000]
+}
