@@ -1,4 +1,5 @@
-import ./cellar { Liters }
+import random
+import ./cellar { Liters, Tank }
 import ./samples { Sketch, cellar_of, house_red, merlot, pump, syrah, white }
 
 const test_effort = 300_000
@@ -96,4 +97,26 @@ fn with_slow_tank(liters: Liters, liters_per_day: Liters, small_tanks: Size) -> 
 test "a tank with a floating lid is emptied for the harvest over three days" {
   days = plan(with_slow_tank(30_000, liters_per_day: 10_000, small_tanks: 20))
   expect days?.map(day => liters_pumped(day)) == [10_000, 10_000, 10_000]
+}
+
+test "a tank that takes days to empty is freed for the harvest, with no day to spare" (seed: u32) {
+  var rng = random.new(seed)
+  (liters, liters_per_day) = (rng.between(10_000, 45_000), rng.between(1000, 15_000))
+  var cellar = with_slow_tank(liters, liters_per_day, rng.below(30))
+
+  // The wine may have to go into ordinary tanks, and fill one on each day.
+  if rng.chance(0.5) {
+    count = cellar.workdays.size
+    size = liters.ceil_div(count)
+    ordinary = Tank { name: "T", capacity: size, minimum: size * 9 / 10 }
+    cellar = Cellar {
+      ..cellar,
+      tanks: cellar.tanks[..1] + List.filled(count, ordinary) + cellar.tanks[2..],
+      start: cellar.start[..1] + List.filled(count, Contents.clean) + cellar.start[2..],
+    }
+  } else if rng.chance(0.5) {
+    cellar.smallest_harvest_tank = 45_000  // Then the harvest has less room until the last day.
+  }
+
+  expect plan(cellar) is not none
 }
