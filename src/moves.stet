@@ -40,7 +40,12 @@ pub fn for_each(
     underfilled = Set.of(pool.members.filter(id => not cellar.tanks[id].keeps(contents[id])))
     focus = if underfilled.is_empty() { choices.focus } else { none }
     usable = empty.filter(id => focus is not some(ids) or ids.has(id))
-    stock = Stock(cellar.tanks, usable.sorted_by(id => washing_rank(contents[id], wine)))
+    ranked = usable.sorted_by(id => washing_rank(contents[id], wine))
+    stock = Stock(cellar.tanks, ranked)
+
+    // A move that takes days can only use tanks that one day's pumping brings to their minimum.
+    quick_to_fill = ranked.filter(id => cellar.tanks[id].minimum <= cellar.liters_per_day)
+    overnight_stock = Stock(cellar.tanks, quick_to_fill)
 
     if not underfilled.is_empty() { offer(pool.regroup([], []), edit effort, visit) }
     sources = pool.members.filter(id => {
@@ -58,7 +63,9 @@ pub fn for_each(
     )
     for leaving in tanks_to_leave(pool.members, underfilled, choices.breadth) {
       if effort <= 0 { return }
-      groups = tanks_to_enter(cellar, stock, pool.amounts(leaving), choices.breadth, edit effort)
+      amounts = pool.amounts(leaving)
+      offered = if amounts.moving > cellar.liters_per_day { overnight_stock } else { stock }
+      groups = tanks_to_enter(cellar, offered, amounts, choices.breadth, edit effort)
       for entering in groups { offer(pool.regroup(leaving, entering), edit effort, visit) }
     }
   }

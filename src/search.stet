@@ -4,8 +4,9 @@
 import ./audit
 import ./cellar { Cellar, Contents }
 import ./moves { Breadth, Choices }
+import ./pool { transfer_steps }
 import ./progress { Progress }
-import ./steps { Step, liters_pumped }
+import ./steps { Pump, Step, liters_pumped }
 import ./timetable { Timetable }
 
 pub data Proposal { days: List<List<Step>>, cost: Int }
@@ -185,7 +186,7 @@ fn keep_best(edit candidates: List<Candidate>) {
   candidates.truncate(candidates_kept)
 }
 
-// Returns none if the move leads nowhere new, or to a job that can't be finished in a day.
+// Returns none if the move leads nowhere new, or is too long for a day and can't be spread out.
 fn Search.judge(
   self,
   parent: Size,
@@ -198,12 +199,25 @@ fn Search.judge(
 
   liters = liters_pumped(move)
   least_to_come = progress.liters_to_settle.ceil_div(2)  // One pump can settle two tanks at most.
-  if liters_pumped(node.open_job) + liters + least_to_come > @cellar.liters_per_day { return none }
+  is_too_long = liters_pumped(node.open_job) + liters + least_to_come > @cellar.liters_per_day
+  if is_too_long and not (progress.underfilled_tanks == 0 and @may_take_days(node, move)) {
+    return none
+  }
 
   blended = liters_blended(node.contents, move)
   cost = node.cost + liters + move.size * @step_cost() + blending_weight * blended
   score = cost + @work_left(progress, next_lane(node.lane, progress))
   Candidate { parent, move, progress, cost, score }
+}
+
+// A tank with a low minimum can be emptied over several days. It gives no room until the last of
+// them, so they have to be judged as one move. Racking needs no such help, since each liter counts.
+fn Search.may_take_days(self, node: Node, move: [Step]) -> Bool {
+  node.lane is :settled and move.all(step => {
+    :pump(pump) = step else return true
+    @cellar.tanks[pump.source].minimum <= @cellar.liters_per_day
+      and not node.contents[pump.source].needs_racking()
+  })
 }
 
 // The liters that become a blend. A move that blends has no other pump.
@@ -259,6 +273,10 @@ fn Search.select(edit self, beam: [Node], candidates: [Candidate], width: Size) 
 // Returns none if there's no day for the job.
 fn Search.make_node(edit self, parent: Node, candidate: Candidate) -> Node? {
   @effort -= 20 + parent.contents.size + parent.jobs.size
+  if liters_pumped(candidate.move) > @cellar.liters_per_day {
+    return @spread_over_days(parent, candidate)
+  }
+
   job = parent.open_job + candidate.move
   var timetable = copy parent.timetable
   _ = try timetable.book(@cellar, job)
@@ -275,6 +293,32 @@ fn Search.make_node(edit self, parent: Node, candidate: Candidate) -> Node? {
   if node.lane is :settled {
     node.timetable = timetable
     node.jobs.push(Frozen.of(replace(edit node.open_job, [])))
+  }
+
+  node
+}
+
+// Cuts each pump into jobs of a day or less. Returns none if one of them would leave a tank
+// underfilled, or if there's no day for it.
+fn Search.spread_over_days(edit self, parent: Node, candidate: Candidate) -> Node? {
+  var node = Node { ..parent, progress: candidate.progress, cost: candidate.cost }
+  daily = @cellar.liters_per_day
+  for step in candidate.move {
+    :pump(pump) = step else continue
+    var left = pump.liters
+    while left > 0 {
+      @effort -= 20 + node.jobs.size
+      surplus = @cellar.tanks[pump.source].surplus(node.contents[pump.source])
+      liters = if left <= daily { left } else { min(daily, surplus) }
+      if liters == 0 or @effort <= 0 { return none }
+
+      job = transfer_steps(node.contents, [Pump { ..pump, liters }])
+      make_move(@cellar, edit node.contents, job)
+      if not step.tanks().all(id => @cellar.tanks[id].keeps(node.contents[id])) { return none }
+      _ = try node.timetable.book(@cellar, job)
+      node.jobs.push(Frozen.of(job))
+      left -= liters
+    }
   }
 
   node
