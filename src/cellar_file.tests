@@ -117,3 +117,8 @@ test "a file that isn't UTF-8 is refused" {
   latin1 = concat([settings, "tank A 5 holds 5 Ros", [0xe9], "\ntank B 5 holds 5 Ros", [0xe8]])
   expect parse(latin1) fails Mistake { message: "the file isn't UTF-8 text", .. }
 }
+
+test "a comment that ends with a lone carriage return doesn't hide the next line" {
+  expect mistake_in("tank A 5 holds 5 Red  # by the door\rrack A loss 1")
+    == "line 7: a line has to end with LF or CR LF"
+}
