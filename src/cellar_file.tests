@@ -122,3 +122,17 @@ test "a comment that ends with a lone carriage return doesn't hide the next line
   expect mistake_in("tank A 5 holds 5 Red  # by the door\rrack A loss 1")
     == "line 7: a line has to end with LF or CR LF"
 }
+
+test "whatever ends a line, the file is either read in full or refused" {
+  lines: List<Text> = ["tank A 5 holds 5 Red", "tank B 5", "rack A loss 1", "closed friday"]
+  at = each(1..lines.size)
+  before = settings + lines[..at].join("\n") + each("", " # a note", "\n# a note", "\n#")
+  after = lines[at..].join("\n")
+  ending = each("\r\n", "\r\r\n", "\n\r", "\r", "\u{b}", "\u{c}", "\u{85}", "\u{2028}", "\u{2029}")
+  cellar = parse(before + ending + after) catch _ {
+    expect not ending.has('\n')
+    return
+  }
+
+  expect cellar == parse(before + "\n" + after)
+}
