@@ -37,7 +37,7 @@ in the file or the command, and 3 if the output was lost.
 
 The first six are required, once each, and lines may come in any order. Numbers are whole, have no
 separators, and go up to a billion. Put quotes around a name with spaces. A comment begins with a
-`#` that starts the line or stands alone.
+`#` that starts the line or stands alone. Lines end with LF or CR LF.
 
 ## When there's no plan
 

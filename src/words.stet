@@ -13,10 +13,16 @@ pub Mistake is Shown {
 
 pub type Words { pub readonly line: Int, unread: Deque<Text> }
 
+// An editor may show these as the end of a line, so a comment mustn't silently run on past one.
+fn is_line_break(char: Char) -> Bool {
+  char is '\r' | '\u{b}' | '\u{c}' | '\u{85}' | '\u{2028}' | '\u{2029}'
+}
+
 // A comment begins with a # that stands alone or starts the line. If "#5" began one too, then
 // `Lot #5` and `Lot #6` would silently be the same wine.
 pub fn Words.new(line: Int, text: Str) -> Words {
   var words = Words { line, unread: Deque() }, rest = text.trim()
+  if rest.chars.any(is_line_break) { fail words.mistake("a line has to end with LF or CR LF") }
   if rest.starts_with("#") { return words }
 
   while not rest.is_empty() {
