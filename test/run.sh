@@ -46,3 +46,11 @@ if [ -w /dev/full ]; then
   expect_exit 3 sh -c '"$PROGRAM" cellar.txt > /dev/full'
   expect_text err 'the output is incomplete'
 fi
+
+# Nor must orders for a reader that has gone away.
+mkfifo pipe
+: < pipe &
+exec 4> pipe
+wait
+expect_exit 3 sh -c '"$PROGRAM" cellar.txt >&4'
+expect_text err 'the output is incomplete'
