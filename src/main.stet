@@ -58,7 +58,7 @@ fn plan_transfers(file: cli.FileOrDash) -> u8 {
     :not_found(closest, remedy) => (explain.not_found(cellar, closest, remedy), Exit.blocked)
   }
 
-  io.with_stdout(add => add(output)) catch e {
+  io.write_stdout(output) catch e {
     return report_error(:output_lost, "the output is incomplete: {e}")
   }
 
