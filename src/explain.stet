@@ -1,4 +1,5 @@
 // Says what blocked the plan, and is clear about whether it's certain that there's none.
+import ./audit
 import ./blockers { Blocker, Lot }
 import ./cellar { Cellar, Contents }
 import ./planner { Remedy }
@@ -7,6 +8,8 @@ import ./report { liters }
 fn bullets(lines: [Text]) -> Text { lines.map(line => "  - {line}\n").join("") }
 
 pub fn impossible(cellar: Cellar, reasons: [Blocker]) -> Text {
+  proved require not audit.has_plan(cellar)
+
   "No plan is possible.\n" + bullets(reasons.map(reason => blocker(cellar, reason)))
 }
 
