@@ -2,6 +2,7 @@
 # Plans many small cellars with the built program, $PROGRAM, and has crew.py follow the orders. They
 # have blends that overlap and nest, tanks with their own minimums, and closed days.
 import collections
+import concurrent.futures
 import random
 
 import crew
@@ -58,5 +59,7 @@ def check(text):
     return workers.seen
 
 
-seen = collections.Counter(case for seed in range(300) for case in check(cellar(seed)))
+with concurrent.futures.ThreadPoolExecutor(4) as pool:
+    plans = list(pool.map(check, map(cellar, range(300))))
+seen = collections.Counter(case for cases in plans for case in cases)
 assert all(seen[case] >= 10 for case in CASES), seen
