@@ -6,6 +6,13 @@ SPEC.md is a brief, so these were decided without the owner.
 - **Is an approved blend a permission or an order?** It's taken as a permission, in any proportions
   and for any two or more of its wines. Blending can't be undone, so the planner only blends when
   it finds no plan that keeps every wine apart. It then tries to leave each wine out of its blend.
+- **Should a blend have a least share for each wine?** It has none. So 5 L of Syrah can turn a tank
+  of Merlot into their blend, which may then join a blend that Merlot itself isn't approved for.
+- **Is a blend better than a late finish?** It's taken to be. A plan that blends is printed without
+  saying whether another day or a faster pump would have kept the wines apart.
+- **Should a comment be allowed after a wine's name that has no quotes?** It is, so `Lot # 5` and
+  `Lot # 6` are both the wine `Lot`, and may be mixed. Requiring quotes there would prevent that, but
+  would refuse files that work today, such as the example.
 - **Is racking asked for by wine or by tank?** By tank, since each tank has its own sediment and
   its own declared loss.
 - **What counts as space for the harvest?** Whole tanks that are empty and washed on the evening

@@ -37,7 +37,7 @@ in the file or the command, and 3 if the output was lost.
 
 The first six are required, once each, and lines may come in any order. Numbers are whole, have no
 separators, and go up to a billion. Put quotes around a name with spaces. A comment begins with a
-`#` that starts the line or stands alone. Lines end with LF or CR LF.
+`#` that starts the line or stands alone, so write `"Lot # 5"` in quotes. Lines end with LF or CR LF.
 
 ## When there's no plan
 
@@ -70,12 +70,12 @@ These are proved too:
   can give them up.
 - When a cellar file gives exit code 0, all that's printed is the report of a plan that keeps the
   rules for the cellar that was read from it.
-- The planner only decides that no plan is possible if no sequence of steps, in whole liters, keeps
-  the rules.
+- The answer is only "No plan is possible" if no sequence of steps, in whole liters, keeps the rules.
 - A percentage becomes the fewest whole liters that meet it. The working days are exactly the open
   days from the start until the harvest, each once and in order.
 
-The proofs don't say that the program finishes, or that it never stops with an error.
+The proofs don't say that the program finishes, or that it never stops with an error. They trust the
+few lines in src/cellar.stet that give a tank's wine, level and sediment, and `Remedy.applied_to`.
 
 **Only tested:**
 - The rest of reading the file: its words, names and numbers, and which tank each belongs to.
@@ -85,4 +85,6 @@ The proofs don't say that the program finishes, or that it never stops with an e
 - That an impossible job is recognized as one, which it isn't always, and what's printed when
   there's no plan: the reasons, their figures and the closest attempt.
 - That the search finds a plan when there is one, and that it doesn't blend needlessly. These are
-  compared with an exhaustive model, on tiny cellars. The search does miss a few plans, even there.
+  compared with an exhaustive model, on tiny cellars. The search does miss a few plans, even there,
+  and may then blend a wine that it didn't have to. In a large cellar, it can miss a plan that empties
+  one large tank because there's no time to wash many small ones.
