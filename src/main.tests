@@ -157,3 +157,75 @@ test "a search that fails says how close it came, and what would help" with scen
       .contains("  - The harvest has 0 L of the 3,000 L that it needs.\n")
   })
 }
+
+// The first of these lines is line 5.
+fn run_for_two_days(lines: Str) -> CommandResult {
+  run_command("-", input: "start 2027-09-02\nharvest 2027-09-04\nmin-fill 95%\npump 20000\n{lines}")
+}
+
+fn needs_quotes(line: Int) -> CommandResult {
+  CommandResult {
+    exit_code: 2,
+    stderr: "transfers: line {line}: put quotes around a wine's name if a # comes next\n",
+  }
+}
+
+test "a comment can't follow a wine's name that has no quotes" with scenarios {
+  with_tool(() => {
+    expect run_for_two_days("""
+      washes 2
+      room 10000
+      tank A 5000 holds 5000 Lot # 5
+      tank B 5000 holds 5000 Lot # 6
+      tank C 10000
+      rack A loss 100
+      rack B loss 100
+      """)
+      == needs_quotes(7)
+    expect run_for_two_days("""
+      washes 2
+      room 0
+      tank A 5000 holds 5000 Merlot
+      tank B 5000 holds 5000 Syrah
+      blend "House red" of Merlot Syrah  # approved in May
+      """)
+      == needs_quotes(9)
+    expect run_for_two_days("washes 2\nroom 0\ntank A 5000 holds 5000 Merlot #\n")
+      == needs_quotes(7)
+  })
+}
+
+test "lots with a # in their names are kept apart" with scenarios {
+  with_tool(() => {
+    result = run_for_two_days("""
+      # Three lots
+      washes 2
+      room 0  # no grapes yet
+      tank A 5000 holds 5000 "Lot # 5"  # by the door
+      tank B 5000 holds 4900 "Lot # 6"
+      tank C 2000 holds 2000 Lot#7
+      tank D 1000  # new
+      blend Red of Lot#7 "Lot # 6"  # approved in May
+      """)
+    expect result.exit_code == 0
+    expect result.stdout == """
+      There's no work to do.
+
+      The cellar on harvest day, Saturday 2027-09-04
+        Tank     Size    Level                Fill  Contents
+        A     5,000 L  5,000 L  [##########]  100%  Lot # 5
+        B     5,000 L  4,900 L  [######### ]   98%  Lot # 6
+        C     2,000 L  2,000 L  [##########]  100%  Lot#7
+        D     1,000 L           [          ]        empty, ready for the harvest
+        Room for the harvest: 1,000 L, with 0 L needed
+
+      Where every liter went
+        Wine     At the start  Sediment  Blending  At the end
+        Lot # 5       5,000 L                         5,000 L
+        Lot # 6       4,900 L                         4,900 L
+        Lot#7         2,000 L                         2,000 L
+        Total        11,900 L                        11,900 L
+
+      """
+  })
+}
