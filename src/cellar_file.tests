@@ -136,3 +136,51 @@ test "whatever ends a line, the file is either read in full or refused" {
 
   expect cellar == parse(before + "\n" + after)
 }
+
+test "wherever a wine is named, a name with a # in it is either read whole or refused" {
+  name = each("Lot", "dirty", "5")
+    + each("", " ", "\t", "\u{a0}")
+    + each("#", "##")
+    + each("", "5", " 5", " # 5")
+  line =
+    each("tank C 5 holds 5 NAME", "blend NAME of M S", "blend X of NAME M S", "blend X of M S NAME")
+
+  // The part before the # is a wine too, so a name that's cut short isn't refused as unknown.
+  var held = two_wines + "tank D 5 holds 5 Lot\ntank E 5 holds 5 dirty\ntank F 5 holds 5 5\n"
+  if line.starts_with("blend X") { held += "tank G 5 holds 5 \"{name.replace("\t", " ")}\"\n" }
+
+  is_quoted = each(false, true)
+  written = line.replace("NAME", if is_quoted { "\"{name}\"" } else { name })
+  cellar = parse(settings + held + written) catch _ {
+    expect name.has('\t') or (name.has(' ') and not is_quoted)
+    return
+  }
+
+  named = if cellar.blends is [blend] {
+    blend.parts + [blend.wine]
+  } else {
+    cellar.start.last_items(1).filter_map(contents => contents.wine())
+  }
+
+  expect named.map(wine => cellar.wines[wine]).has(name)
+}
+
+test "a comment changes nothing after anything else that may end a line" {
+  lines = (
+    settings + """
+      tank A 5 holds 5 "Red"
+      tank B 5 holds 5 White
+      tank C 5
+      tank D 5 dirty
+      tank E 5 min-fill 20%
+      rack A loss 1
+
+      blend Rosé of White "Red"
+      closed friday
+      closed 2027-09-02
+      """
+  ).replace("room 0", each("room 0", "room 0 min-tank 5"))
+  comment = each(" #", "\t# 5", ` # a "note`)
+  commented = lines.lines().map(line => if line.ends_with("White") { line } else { line + comment })
+  expect parse(commented.join("\n")) == parse(lines)
+}
