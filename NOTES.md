@@ -10,9 +10,6 @@ SPEC.md is a brief, so these were decided without the owner.
   of Merlot into their blend, which may then join a blend that Merlot itself isn't approved for.
 - **Is a blend better than a late finish?** It's taken to be. A plan that blends is printed without
   saying whether another day or a faster pump would have kept the wines apart.
-- **Should a comment be allowed after a wine's name that has no quotes?** It is, so `Lot # 5` and
-  `Lot # 6` are both the wine `Lot`, and may be mixed. Requiring quotes there would prevent that, but
-  would refuse files that work today, such as the example.
 - **Is racking asked for by wine or by tank?** By tank, since each tank has its own sediment and
   its own declared loss.
 - **What counts as space for the harvest?** Whole tanks that are empty and washed on the evening
@@ -31,6 +28,7 @@ SPEC.md is a brief, so these were decided without the owner.
    empty and washed.
 6. No day asks for more pumping or washing than the crew can do.
 7. I'm never told that the job is impossible when it can be done.
+8. A `#` never silently cuts a wine's name short.
 
 ## Other rules
 - A minimum fill is rounded up to a whole liter, and sediment counts toward it.

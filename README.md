@@ -37,7 +37,11 @@ in the file or the command, and 3 if the output was lost.
 
 The first six are required, once each, and lines may come in any order. Numbers are whole, have no
 separators, and go up to a billion. Put quotes around a name with spaces. A comment begins with a
-`#` that starts the line or stands alone, so write `"Lot # 5"` in quotes. Lines end with LF or CR LF.
+`#` that starts the line or stands alone, so `Lot#5` is a name. Lines end with LF or CR LF.
+
+A comment can't come directly after a wine's name that has no quotes, on a `tank` line or a `blend`
+line, since it might be a part of the name. So `Lot # 5` is refused. Write `"Lot # 5"` for the name,
+or `"Lot"  # 5` for the comment.
 
 ## When there's no plan
 

@@ -16,7 +16,7 @@ tank B3 5000
 tank C1 2500
 tank C2 3000  dirty
 tank C3 5000
-tank F1 2000  min-fill 20% holds 600 Rosé  # It has a floating lid.
+tank F1 2000  min-fill 20% holds 600 "Rosé"  # It has a floating lid.
 
 rack A2 loss 250
 rack B1 loss 100

@@ -95,21 +95,24 @@ fn Draft.read_tank(edit self, edit words: Words) {
       fail words.mistake("{name} can't hold more than its {capacity} liters")
     }
 
-    contents = :filled(@wine_id(words.name("a wine's name")), liters)
+    contents = :filled(@wine_id(words.wine_name("a wine's name")), liters)
   }
 
   @tanks[key] = TankLine { name, capacity, min_fill, contents }
 }
 
 fn Draft.read_blend(edit self, edit words: Words) {
-  wine = @wine_id(words.name("the blend's name"))
+  wine = @wine_id(words.wine_name("the blend's name"))
   if @blends.any(((_, blend)) => blend.wine == wine) {
     fail words.mistake("there's already a blend {@wines[wine]}")
   }
 
   words.keyword("of")
   var parts = List<WineId>()
-  while not words.is_done() { parts.push_unique(@wine_id(words.name("a wine's name"))) }
+  while not words.is_done() {
+    parts.push_unique(@wine_id(words.wine_name("a wine's name")))
+  }
+
   if parts.size < 2 {
     fail words.mistake("a blend needs two or more different wines")
   }

@@ -124,7 +124,7 @@ test "a comment that ends with a lone carriage return doesn't hide the next line
 }
 
 test "whatever ends a line, the file is either read in full or refused" {
-  lines: List<Text> = ["tank A 5 holds 5 Red", "tank B 5", "rack A loss 1", "closed friday"]
+  lines: List<Text> = [`tank A 5 holds 5 "Red"`, "tank B 5", "rack A loss 1", "closed friday"]
   at = each(1..lines.size)
   before = settings + lines[..at].join("\n") + each("", " # a note", "\n# a note", "\n#")
   after = lines[at..].join("\n")

@@ -11,7 +11,9 @@ pub Mistake is Shown {
   }
 }
 
-pub type Words { pub readonly line: Int, unread: Deque<Text> }
+data Word { text: Text, is_quoted: Bool }
+
+pub type Words { pub readonly line: Int, unread: Deque<Word>, has_comment: Bool = false }
 
 // An editor may show these as the end of a line, so a comment mustn't silently run on past one.
 fn is_line_break(char: Char) -> Bool {
@@ -23,17 +25,21 @@ fn is_line_break(char: Char) -> Bool {
 pub fn Words.new(line: Int, text: Str) -> Words {
   var words = Words { line, unread: Deque() }, rest = text.trim()
   if rest.chars.any(is_line_break) { fail words.mistake("a line has to end with LF or CR LF") }
-  if rest.starts_with("#") { return words }
+  if rest.starts_with("#") { return Words { ..words, has_comment: true } }
 
   while not rest.is_empty() {
     if rest.strip_prefix("\"") is some(quoted) {
       (name, some(after)) = quoted.cut('"') else fail words.mistake("a quote isn't closed")
-      words.unread.push_back(name)
+      words.unread.push_back(Word { text: name, is_quoted: true })
       rest = after.trim()
     } else {
       word = rest.words().first() else panic("trimmed text that isn't empty has a word")
-      if word == "#" { break }
-      words.unread.push_back(word)
+      if word == "#" {
+        words.has_comment = true
+        break
+      }
+
+      words.unread.push_back(Word { text: word, is_quoted: false })
       rest = rest[word.size..].trim()
     }
   }
@@ -50,12 +56,12 @@ pub fn Words.unexpected(self, wanted: Str, found: Str) -> Mistake {
 pub fn Words.is_done(self) -> Bool { @unread.is_empty() }
 
 pub fn Words.next(edit self, wanted: Str) -> Text {
-  @unread.pop_front() else fail @mistake("expected {wanted}, but the line ends")
+  @unread.pop_front()?.text else fail @mistake("expected {wanted}, but the line ends")
 }
 
 // Reads the next word only if it's this one.
 pub fn Words.accept(edit self, keyword: Str) -> Bool {
-  is_next = @unread.first() is some(word) and word == keyword
+  is_next = @unread.first() is some(word) and word.text == keyword
   if is_next { _ = @unread.pop_front() }
   is_next
 }
@@ -66,7 +72,7 @@ pub fn Words.keyword(edit self, keyword: Str) {
 }
 
 pub fn Words.finish(self) {
-  if @unread.first() is some(word) { fail @unexpected("the end of the line", word) }
+  if @unread.first() is some(word) { fail @unexpected("the end of the line", word.text) }
 }
 
 pub fn Words.name(edit self, wanted: Str) -> Text {
@@ -76,6 +82,15 @@ pub fn Words.name(edit self, wanted: Str) -> Text {
   }
 
   word.trim()
+}
+
+// Nobody can tell `Lot # 5` from `Lot` and a comment, and a wrong guess could mix two wines.
+pub fn Words.wine_name(edit self, wanted: Str) -> Text {
+  if @has_comment and @unread.size == 1 and not @unread[0].is_quoted {
+    fail @mistake("put quotes around a wine's name if a # comes next")
+  }
+
+  @name(wanted)
 }
 
 // Reads a number of liters, or any other whole number in the same range.
