@@ -229,3 +229,27 @@ test "lots with a # in their names are kept apart" with scenarios {
       """
   })
 }
+
+// Pumping A into F and washing A gives the room. The Syrah offers many moves that don't help.
+fn one_tank_to_empty() -> Text {
+  var lines = "washes 2\nroom 10000\ntank A 10000 holds 9800 Merlot\n"
+  lines += "tank F 20000 min-fill 20% holds 10000 Merlot\n"
+  for id in 1..=15 {
+    lines += "tank S{id} {300 + 100 * id} min-fill 20% holds {150 + 50 * id} Syrah\n"
+  }
+
+  lines
+}
+
+const one_tank_orders: [u8] = embed "golden/one_tank.out"
+
+test "listing more empty tanks doesn't lose the plan to empty a large one" with scenarios {
+  set_time_limit(120s)
+  with_tool(() => {
+    expect run_for_two_days(one_tank_to_empty())
+      == CommandResult { stdout: one_tank_orders.utf8_lossy() }
+
+    dirty_tanks = List.filled_by(5, id => "tank D{id + 1} 2000 dirty\n").join("")
+    expect run_for_two_days(one_tank_to_empty() + dirty_tanks).exit_code == 0
+  })
+}
