@@ -120,3 +120,43 @@ test "a tank that takes days to empty is freed for the harvest, with no day to s
 
   expect plan(cellar) is not none
 }
+
+fn Cellar.add_tank(edit self, capacity: Int, percent: Int, contents: Contents) {
+  tank = Tank { name: "T{@tanks.size}", capacity, minimum: capacity * percent / 100 }
+  self = Cellar { ..self, tanks: @tanks + [tank], start: @start + [contents] }
+}
+
+fn largest_dirty_tanks(cellar: Cellar, count: Size) -> Int {
+  dirty = cellar.tank_ids().filter(id => cellar.start[id] is :dirty(_))
+  dirty.map(id => Int(cellar.tanks[id].capacity)).sorted().last_items(count).sum()
+}
+
+// The harvest needs every large tank, and as many small ones as there's then time to wash. Each
+// large tank's wine fits under a floating lid. The remnants offer many moves that don't help.
+fn short_of_washes(edit rng: random.Rng) -> Cellar {
+  (large_tanks, days) = (rng.between(1, 3), rng.between(1, 3))
+  var cellar = Cellar { ..cellar_of([]), blends: [] }
+  cellar.workdays.truncate(days)
+  cellar.liters_per_day = 30_000 * large_tanks.ceil_div(days)
+  cellar.washes_per_day = large_tanks.ceil_div(days) + rng.below(2)
+  for wine in 0..large_tanks {
+    size = rng.between(8000, 30_000)
+    cellar.add_tank(size, 95, :filled(wine, size))
+    cellar.add_tank(31_000 + size, 20, :filled(wine, 31_000))
+    cellar.room_needed += size
+  }
+
+  washes = cellar.washes_per_day * days
+  for _ in 0..washes + rng.below(30) { cellar.add_tank(rng.between(2000, 3500), 95, :dirty(none)) }
+  for id in 0..rng.between(8, 15) {
+    cellar.add_tank(400 + 100 * id, 20, :filled(house_red, 200 + 50 * id))
+  }
+
+  cellar.room_needed += largest_dirty_tanks(cellar, washes - large_tanks)
+  cellar
+}
+
+test "large tanks are emptied when there's no time to wash many small ones" (seed: u32) {
+  var rng = random.new(seed)
+  expect plan(short_of_washes(edit rng)) is not none
+}
