@@ -8,7 +8,11 @@ pub data Progress {
   unracked_liters: Int = 0,
   underfilled_tanks: Int = 0,
   liters_to_settle: Int = 0,  // For each underfilled tank, to top it up or empty it.
-  room: Int = 0,  // It counts empty tanks that are still dirty, since they can be washed.
+  room: Int = 0,              // It counts empty tanks that are still dirty.
+
+  // The part of `room` that there's no time to wash. That depends on the timetable, and not on any
+  // one tank, so the search sets it.
+  late_room: Int = 0,
 
   // These are hashes, in which two tanks of the same size and minimum are interchangeable.
   layout: u64 = 0,
@@ -61,9 +65,11 @@ fn Progress.count(edit self, cellar: Cellar, id: TankId, contents: Contents, sig
   @layout = @layout +% splitmix.mix(shape ^ held) *% u64.wrap(sign)
 }
 
-pub fn Progress.room_missing(self, cellar: Cellar) -> Int { max(cellar.room_needed - @room, 0) }
+pub fn Progress.room_missing(self, cellar: Cellar) -> Int {
+  max(cellar.room_needed - (@room - @late_room), 0)
+}
 
-// Whether only washing is left to do.
+// Whether only washing is left to do, and there's time for it.
 pub fn Progress.is_done(self, cellar: Cellar) -> Bool {
   @unracked_tanks == 0 and @underfilled_tanks == 0 and @room_missing(cellar) == 0
 }

@@ -1,13 +1,13 @@
 // A beam search for a plan. It keeps the most promising states after each move, and if that leads
 // nowhere, starts again with a wider beam. It may miss a plan, and what it finds is only a
 // proposal.
-import ./audit
 import ./cellar { Cellar, Contents }
 import ./moves { Breadth, Choices }
 import ./pool { transfer_steps }
 import ./progress { Progress }
 import ./steps { Pump, Step, liters_pumped }
 import ./timetable { Timetable }
+import ./washing { WashQueue }
 
 pub data Proposal { days: List<List<Step>>, cost: Int }
 
@@ -55,7 +55,14 @@ data Node {
   jobs: List<Frozen<List<Step>>> = [],
   open_job: List<Step> = [],  // The steps since the cellar was last settled.
   timetable: Timetable,
+  wash_queue: WashQueue,
   cost: Int = 0,
+}
+
+// `booked` has all of the node's jobs, including the open one.
+fn Node.queue_washes(edit self, cellar: Cellar, booked: Timetable) {
+  @wash_queue = WashQueue(cellar, @contents, booked)
+  @progress.late_room = @wash_queue.late_room
 }
 
 // A move from a node. Only the few that join the beam are made into nodes themselves.
@@ -71,9 +78,11 @@ type Search {
 }
 
 pub fn run(cellar: Cellar, effort: Int) -> Outcome {
-  progress = Progress(cellar, cellar.start)
+  timetable = Timetable(cellar)
+  wash_queue = WashQueue(cellar, cellar.start, timetable)
+  progress = Progress { ..Progress(cellar, cellar.start), late_room: wash_queue.late_room }
   lane: Lane = if progress.underfilled_tanks > 0 { :first_night } else { :settled }
-  root = Node { contents: cellar.start, progress, lane, timetable: Timetable(cellar) }
+  root = Node { contents: cellar.start, progress, lane, timetable, wash_queue }
   tank_cost = cellar.tanks.sum(tank => Int(tank.capacity)) / max(cellar.tanks.size, 1) + 1
   var search = Search { cellar, tank_cost, effort, closest: root }, best: Proposal? = none
 
@@ -240,6 +249,7 @@ fn make_move(cellar: Cellar, edit contents: [Contents], move: [Step]) {
 fn try_move(cellar: Cellar, node: Node, edit scratch: [Contents], move: [Step]) -> Progress {
   make_move(cellar, edit scratch, move)
   var progress = node.progress
+  progress.late_room = node.wash_queue.late_room_after(cellar, move, node.contents, scratch)
   for step in move {
     :pump(pump) = step else continue  // A move only washes and drains the tanks that it pumps.
     for id in [pump.source, pump.target] {
@@ -290,6 +300,7 @@ fn Search.make_node(edit self, parent: Node, candidate: Candidate) -> Node? {
   }
 
   make_move(@cellar, edit node.contents, candidate.move)
+  node.queue_washes(@cellar, timetable)
   if node.lane is :settled {
     node.timetable = timetable
     node.jobs.push(Frozen.of(replace(edit node.open_job, [])))
@@ -321,19 +332,16 @@ fn Search.spread_over_days(edit self, parent: Node, candidate: Candidate) -> Nod
     }
   }
 
+  node.queue_washes(@cellar, node.timetable)
   node
 }
 
-// Washes the empty tanks, the most useful first. Returns none if the cellar still isn't ready.
+// Washes the empty tanks, the most useful first. Returns none if that wouldn't be enough.
 fn Search.finish(self, node: Node) -> Proposal? {
   if not node.progress.is_done(@cellar) { return none }
   dirty = @cellar.tank_ids().filter(id => node.contents[id] is :dirty(_))
   washes = dirty.sorted_by(id => -@cellar.tanks[id].capacity).map(id => Step.wash(id))
   days = timetable.lay_out(@cellar, node.jobs.map(job => copy job[..]), washes)
     else panic("these jobs were booked before")
-
-  var contents = copy @cellar.start
-  for day in days { make_move(@cellar, edit contents, day) }
-  if audit.harvest_room(@cellar, contents) < @cellar.room_needed { return none }
   Proposal { days, cost: node.cost }
 }

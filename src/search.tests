@@ -1,4 +1,5 @@
 import random
+import ./audit
 import ./cellar { Liters, Tank }
 import ./samples { Sketch, cellar_of, house_red, merlot, pump, syrah, white }
 

@@ -1,7 +1,7 @@
 // Puts jobs on workdays. A job is a run of steps after which every tank meets its minimum fill. Its
 // pumping is all done on one day, so no night falls inside it. Jobs that share a tank keep their
 // order, and the others may overtake each other to fill a day.
-import ./cellar { Cellar }
+import ./cellar { Cellar, TankId }
 import ./steps { Step }
 
 data Load { liters: Int = 0, washes: Int = 0 }
@@ -59,6 +59,25 @@ fn Timetable.try_on(self, cellar: Cellar, job: [Step], day: Size) -> (List<Load>
   }
 
   (loads, days)
+}
+
+pub fn Timetable.washes_left(self, cellar: Cellar) -> Int {
+  cellar.washes_per_day * cellar.workdays.size - @loads.sum(load => load.washes)
+}
+
+// Returns those of the tanks that could each be booked a wash, if they're taken in this order.
+pub fn Timetable.washable(self, cellar: Cellar, tanks: [TankId]) -> List<TankId> {
+  var spare = @loads.map(load => cellar.washes_per_day - load.washes), found = List<TankId>()
+  free_days = cellar.workdays.size - @loads.size
+  spare.push(cellar.washes_per_day * free_days)  // Any tank can use these, so they count as one.
+  for tank in tanks {
+    first = @last_used[tank]
+    wait = spare[first..].find_where(washes => washes > 0) else continue
+    spare[first + wait] -= 1
+    found.push(tank)
+  }
+
+  found
 }
 
 // Returns each day's steps, or none if a job doesn't fit. After the jobs, as many of the `extras`

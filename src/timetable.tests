@@ -1,3 +1,4 @@
+import random
 import ./cellar { Contents, Liters }
 import ./samples { cellar_of, merlot, pump }
 
@@ -38,4 +39,20 @@ test "the job that tops up an underfilled tank can't wait for another day" {
   expect lay_out(urgent, [job], []) is not none
   urgent = Cellar { ..urgent, start: [Contents.filled(merlot, 1)] + urgent.start[1..] }
   expect lay_out(urgent, [job], []) is none
+}
+
+test "the washable tanks are those that a wash can be booked for" (seed: u32) {
+  cellar = roomy()
+  var rng = random.new(seed), timetable = Timetable(cellar), tanks = cellar.tank_ids()
+  for _ in 0..rng.below(8) {
+    rng.shuffle(edit tanks)
+    job: List<Step> = [pump(tanks[0], tanks[1], rng.between(1, 2000)), :wash(tanks[0])]
+    _ = timetable.book(cellar, job[..rng.between(1, 2)])
+  }
+
+  washable = timetable.washable(cellar, tanks)
+  for tank in tanks {
+    is_booked = timetable.book(cellar, [:wash(tank)]) is not none
+    expect washable.has(tank) == is_booked
+  }
 }
