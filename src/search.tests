@@ -161,3 +161,9 @@ test "large tanks are emptied when there's no time to wash many small ones" (see
   var rng = random.new(seed)
   expect plan(short_of_washes(edit rng)) is not none
 }
+
+test "a large tank is emptied even if the small ones are only a liter short" (seed: u32) {
+  var rng = random.new(seed), cellar = short_of_washes(edit rng)
+  cellar.room_needed = largest_dirty_tanks(cellar, cellar.washes_per_day * cellar.workdays.size) + 1
+  expect plan(cellar) is not none
+}
