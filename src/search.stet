@@ -71,7 +71,8 @@ data Candidate { parent: Size, move: List<Step>, progress: Progress, cost: Int, 
 type Search {
   cellar: read Cellar,
   tank_cost: Int,  // What an average tank holds.
-  effort: Int,     // It counts work and not time, so that the same file always gives the same plan.
+  largest_tank: Int,
+  effort: Int,  // It counts work and not time, so that the same file always gives the same plan.
   closest: Node,
   seen_layouts: Set<u64> = Set(),
   seen_outlooks: Set<u64> = Set(),
@@ -84,7 +85,9 @@ pub fn run(cellar: Cellar, effort: Int) -> Outcome {
   lane: Lane = if progress.underfilled_tanks > 0 { :first_night } else { :settled }
   root = Node { contents: cellar.start, progress, lane, timetable, wash_queue }
   tank_cost = cellar.tanks.sum(tank => Int(tank.capacity)) / max(cellar.tanks.size, 1) + 1
-  var search = Search { cellar, tank_cost, effort, closest: root }, best: Proposal? = none
+  largest_tank = cellar.tanks.map(tank => tank.capacity).max() else 0
+  var search = Search { cellar, tank_cost, largest_tank, effort, closest: root }
+  var best: Proposal? = none
 
   for pass in passes {
     if best is not none and pass.width > widest_for_polish { break }
@@ -147,8 +150,13 @@ fn Search.work_left(self, progress: Progress, lane: Lane) -> Int {
   }
 
   racking_weight * (progress.unracked_liters + progress.unracked_tanks * @step_cost())
-    + room_weight * progress.room_missing(@cellar)
+    + @room_cost(progress.room_missing(@cellar))
     + underfill_weight * (progress.liters_to_settle + progress.underfilled_tanks * @step_cost())
+}
+
+// Room comes in whole tanks, so even the last liter of it is worth emptying the largest for.
+fn Search.room_cost(self, missing: Int) -> Int {
+  if missing == 0 { 0 } else { room_weight * missing + 2 * @largest_tank }
 }
 
 // Laying a hose or washing a tank is work too, however little is pumped.
