@@ -6,8 +6,8 @@ import ./samples { Sketch, cellar_of, house_red, merlot, pump, syrah, white }
 const test_effort = 300_000
 
 // Returns each day's steps, once they've passed the audit.
-fn plan(cellar: Cellar) -> List<List<Step>>? {
-  :found(proposal) = run(cellar, test_effort) else return none
+fn plan(cellar: Cellar, effort: Int = test_effort) -> List<List<Step>>? {
+  :found(proposal) = run(cellar, effort) else return none
   expect audit.check(cellar, proposal.days) succeeds
   proposal.days
 }
@@ -166,4 +166,17 @@ test "a large tank is emptied even if the small ones are only a liter short" (se
   var rng = random.new(seed), cellar = short_of_washes(edit rng)
   cellar.room_needed = largest_dirty_tanks(cellar, cellar.washes_per_day * cellar.workdays.size) + 1
   expect plan(cellar) is not none
+}
+
+test "a large tank's wine goes into clean tanks if there's no time to wash others" (seed: u32) {
+  set_time_limit(120s)
+  var rng = random.new(seed), cellar = short_of_washes(edit rng)
+
+  // The first wine's floating lid is now at the top, so it needs tanks that the harvest can't use.
+  liters = cellar.start[0].level()
+  cellar.start[1] = :filled(0, cellar.tanks[1].capacity)
+  cellar.smallest_harvest_tank = 2000
+  count = liters.ceil_div(1000)
+  for _ in 0..count { cellar.add_tank(liters.ceil_div(count), 95, :clean) }
+  expect plan(cellar, effort: 20_000_000) is not none  // The program has ten times as much.
 }
