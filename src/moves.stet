@@ -15,11 +15,15 @@ pub table Breadth | partners: Size | fits: Count | fits_per_tank: Size | buffers
   wide   | 16 | 40 | 4 | 20 | 600
 }
 
+// Whether wine may go into the tanks that were dirty before any work.
+pub type DirtyTanks = usable | left_empty
+
 pub data Choices {
   breadth: Breadth,
   // If this is given, a wine with no underfilled tank may only move into these empty tanks.
   focus: List<TankId>? = none,
   may_blend: Bool = false,
+  dirty_tanks: DirtyTanks = :usable,
 }
 
 // Making and judging a step takes about as long as trying this many tanks for a combination.
@@ -33,7 +37,8 @@ pub fn for_each(
   edit effort: Int,
   visit: fn(List<Step>),
 ) {
-  empty = cellar.tank_ids().filter(id => contents[id].is_empty())
+  var empty = cellar.tank_ids().filter(id => contents[id].is_empty())
+  if choices.dirty_tanks is :left_empty { empty.retain(id => cellar.start[id] is not :dirty(_)) }
   for wine in Set.of(contents.filter_map(each => each.wine())) {
     effort -= contents.size
     pool = Pool(cellar, contents, wine)

@@ -2,7 +2,7 @@
 // nowhere, starts again with a wider beam. It may miss a plan, and what it finds is only a
 // proposal.
 import ./cellar { Cellar, Contents }
-import ./moves { Breadth, Choices }
+import ./moves { Breadth, Choices, DirtyTanks }
 import ./pool { transfer_steps }
 import ./progress { Progress }
 import ./steps { Pump, Step, liters_pumped }
@@ -92,6 +92,13 @@ pub fn run(cellar: Cellar, effort: Int) -> Outcome {
   for pass in passes {
     if best is not none and pass.width > widest_for_polish { break }
     var attempt = search.run_pass(root, pass, :when_stuck)
+
+    // When washes are short, the many ways to fill dirty tanks can crowd out a plan that needs
+    // none.
+    if attempt is none and pass.breadth is :narrow and search.closest.wash_queue.is_full() {
+      attempt = search.run_pass(root, pass, :when_stuck, :left_empty)
+    }
+
     if attempt is none and not cellar.blends.is_empty() {
       attempt = search.run_pass(root, pass, :freely)
     }
@@ -104,7 +111,13 @@ pub fn run(cellar: Cellar, effort: Int) -> Outcome {
   if best is some(proposal) { :found(proposal) } else { :stuck(search.closest.contents) }
 }
 
-fn Search.run_pass(edit self, root: Node, pass: Pass, blending: Blending) -> Proposal? {
+fn Search.run_pass(
+  edit self,
+  root: Node,
+  pass: Pass,
+  blending: Blending,
+  dirty_tanks: DirtyTanks = :usable,
+) -> Proposal? {
   var beam = @start_from(root), leader = copy root, idle_moves = 0, may_blend = blending is :freely
   loop {
     finished = beam.filter_map(node => @finish(node))
@@ -117,7 +130,7 @@ fn Search.run_pass(edit self, root: Node, pass: Pass, blending: Blending) -> Pro
       may_blend = true
     }
 
-    beam = @advance(beam, pass, may_blend)
+    beam = @advance(beam, pass, may_blend, dirty_tanks)
     idle_moves += 1
     for node in beam {
       if node.lane is :job_begun | :job_continued or @standing(node) >= @standing(leader) {
@@ -171,11 +184,18 @@ fn next_lane(lane: Lane, progress: Progress) -> Lane {
   }
 }
 
-fn Search.advance(edit self, beam: [Node], pass: Pass, may_blend: Bool) -> List<Node> {
+fn Search.advance(
+  edit self,
+  beam: [Node],
+  pass: Pass,
+  may_blend: Bool,
+  dirty_tanks: DirtyTanks,
+) -> List<Node> {
   var lanes = List.filled(Lane.all.size, List<Candidate>()), effort = @effort
   for parent, node in beam {
     if effort <= 0 { break }
-    var scratch = copy node.contents, choices = Choices { breadth: pass.breadth, may_blend }
+    var scratch = copy node.contents
+    var choices = Choices { breadth: pass.breadth, may_blend, dirty_tanks }
     if pass.breadth is :narrow and node.lane is :job_begun | :job_continued {
       choices.focus = node.open_job.flat_map(step => step.tanks())
     }

@@ -25,6 +25,8 @@ pub fn WashQueue.new(cellar: Cellar, contents: [Contents], timetable: Timetable)
 
 fn room(cellar: Cellar, id: TankId) -> Int { cellar.room_in(cellar.tanks[id]) }
 
+pub fn WashQueue.is_full(self) -> Bool { @spare_washes == 0 or not @late.is_empty() }
+
 // Estimates `late_room` after a move, which takes the tanks from `before` to `after`. It's quick
 // because it only counts the washes, and doesn't give them days.
 pub fn WashQueue.late_room_after(
