@@ -253,3 +253,21 @@ test "listing more empty tanks doesn't lose the plan to empty a large one" with 
     expect run_for_two_days(one_tank_to_empty() + dirty_tanks).exit_code == 0
   })
 }
+
+test "the advice gives the washes that a plan needs" with scenarios {
+  with_tool(() => {
+    result = run_for_two_days("""
+      washes 1
+      room 0
+      tank A 5000 holds 2000 Merlot
+      tank B 5000 holds 3000 Syrah
+      tank C 2000 dirty
+      tank D 3000 dirty
+      """)
+    expect result == blocked([
+      gave_up,
+      "  - B has 3,000 L of Syrah on the first night, and its minimum is 4,750 L.",
+      "There is a plan with 20,000 L and 2 washes a day.",
+    ])
+  })
+}
