@@ -29,6 +29,7 @@ SPEC.md is a brief, so these were decided without the owner.
 6. No day asks for more pumping or washing than the crew can do.
 7. I'm never told that the job is impossible when it can be done.
 8. A `#` never silently cuts a wine's name short.
+9. The figures printed after "There is a plan with" are ones with which there is a plan.
 
 ## Other rules
 - A minimum fill is rounded up to a whole liter, and sediment counts toward it.

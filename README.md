@@ -88,6 +88,8 @@ few lines in src/cellar.stet that give a tank's wine, level and sediment, and `R
   nested blends and tanks that have their own minimums, of which about half have a plan.
 - That an impossible job is recognized as one, which it isn't always, and what's printed when
   there's no plan: the reasons, their figures and the closest attempt.
+- That the advice is printed with the right figures. On tiny cellars, they're read back from the
+  sentence, and an exhaustive model has to have a plan with them.
 - That the search finds a plan when there is one, and that it doesn't blend needlessly. These are
   compared with an exhaustive model, on tiny cellars. The search does miss a few plans, even there,
   and may then blend a wine that it didn't have to. It's also given larger cellars in which a few

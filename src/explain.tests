@@ -1,0 +1,53 @@
+import ./model
+import ./planner
+import ./samples { tiny_cellar }
+
+fn figure(word: Str) -> Int {
+  word.replace(",", "").to_int() else panic("{word} isn't a number")
+}
+
+// Changes the cellar as its master would, who has only the printed sentence to go by.
+fn following(cellar: Cellar, advice: Str) -> Cellar {
+  match advice.trim_prefix("There is a plan with ").trim_suffix(".").words().list() {
+    [days, "working", "days,", "in", "place", "of", given] => {
+      expect figure(given) == cellar.workdays.size
+      Cellar { ..cellar, workdays: List.filled(figure(days), cellar.harvest_day) }
+    }
+    [amount, "L", "and", washes, "wash" | "washes", "a", "day"] => Cellar {
+      ..cellar,
+      liters_per_day: figure(amount),
+      washes_per_day: figure(washes),
+    }
+    else => panic("this advice is in neither form: {advice}")
+  }
+}
+
+test "the exhaustive model has a plan with the figures that the advice prints" {
+  set_time_limit(120s)
+  var needed_days = 0, needed_liters = 0, needed_washes = 0
+  for seed in 0..1000 {
+    var cellar = Cellar { ..tiny_cellar(seed), blends: [], washes_per_day: 1 }
+    cellar.workdays.truncate(1 + seed % 2)
+    if seed % 3 > 0 {
+      cellar.start = cellar.start.map(each => if each is :clean { :dirty(none) } else { each })
+    }
+
+    :not_found(closest, some(remedy)) = planner.decide(cellar, 3_000_000) else continue
+    advice = not_found(cellar, closest, remedy).lines().last() else panic("nothing was printed")
+    eased = following(cellar, advice)
+    expect (seed, advice, model.has_plan(eased)) == (seed, advice, true)
+
+    if eased.workdays.size > cellar.workdays.size and not model.has_plan(cellar) {
+      needed_days += 1
+    }
+
+    if not model.has_plan(Cellar { ..eased, liters_per_day: cellar.liters_per_day }) {
+      needed_liters += 1
+    }
+
+    if not model.has_plan(Cellar { ..eased, washes_per_day: 1 }) { needed_washes += 1 }
+  }
+
+  // A wrong figure only shows in a cellar that can't do without the right one.
+  expect needed_days > 10 and needed_liters > 10 and needed_washes > 10
+}
