@@ -75,6 +75,7 @@ These are proved too:
 - When a cellar file gives exit code 0, all that's printed is the report of a plan that keeps the
   rules for the cellar that was read from it.
 - The answer is only "No plan is possible" if no sequence of steps, in whole liters, keeps the rules.
+- The days or limits that are handed over to be printed as advice are ones with which there is a plan.
 - A percentage becomes the fewest whole liters that meet it. The working days are exactly the open
   days from the start until the harvest, each once and in order.
 

@@ -50,6 +50,8 @@ fn no_combination(cellar: Cellar, lot: Lot, nearest: [Int]) -> Text {
 }
 
 pub fn not_found(cellar: Cellar, closest: [Contents], remedy: Remedy?) -> Text {
+  proved require if remedy is some(change) { audit.has_plan(change.applied_to(cellar)) }
+
   advice = match remedy {
     some(:more_days(count)) =>
       "There is a plan with {workdays(count)}, in place of {cellar.workdays.size}."

@@ -14,7 +14,7 @@ pub type Verdict =
 // A change with which the search did find a plan.
 pub type Remedy = more_days(workdays: Size) | higher_limits(liters: Liters, washes: Size)
 
-fn Remedy.applied_to(self, cellar: Cellar) -> Cellar {
+pub fn Remedy.applied_to(self, cellar: Cellar) -> Cellar {
   match self {
     :more_days(count) => Cellar { ..cellar, workdays: List.filled(count, cellar.harvest_day) }
     :higher_limits(liters, washes) => Cellar {
