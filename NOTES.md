@@ -1,23 +1,7 @@
 # Notes
 
 ## Open questions
-SPEC.md is a brief, so these were decided without the owner.
-
-- **Is an approved blend a permission or an order?** It's taken as a permission, in any proportions
-  and for any two or more of its wines. Blending can't be undone, so the planner only blends when
-  it finds no plan that keeps every wine apart. It then tries to leave each wine out of its blend.
-- **Should a blend have a least share for each wine?** It has none. So 5 L of Syrah can turn a tank
-  of Merlot into their blend, which may then join a blend that Merlot itself isn't approved for.
-- **Is a blend better than a late finish?** It's taken to be. A plan that blends is printed without
-  saying whether another day or a faster pump would have kept the wines apart.
-- **Is racking asked for by wine or by tank?** By tank, since each tank has its own sediment and
-  its own declared loss.
-- **What counts as space for the harvest?** Whole tanks that are empty and washed on the evening
-  before harvest day. The air above another wine doesn't count.
-- **What ends a day?** A limit on the liters pumped and on the tanks washed, which the cellar master
-  gives.
-- **What if a tank starts below its minimum fill?** It has to be put right on the first day, or
-  there's no plan.
+None.
 
 ## Rules that must always hold
 1. Every liter ends up in a tank or in a sediment loss that I declared, and no tank overflows.
@@ -32,6 +16,18 @@ SPEC.md is a brief, so these were decided without the owner.
 9. The figures printed after "There is a plan with" are ones with which there is a plan.
 
 ## Other rules
+- An approved blend is a permission, in any proportions and for any two or more of its wines.
+  Blending can't be undone, so the planner only blends when it finds no plan that keeps every wine
+  apart. It then tries to leave each wine out of its blend.
+- A blend has no least share. So 5 L of Syrah can turn a tank of Merlot into their blend, which may
+  then join a blend that Merlot itself isn't approved for.
+- An approved blend is better than a late finish. A plan that blends is printed without saying
+  whether another day or a faster pump would have kept the wines apart.
+- Racking is asked for by tank, since each tank has its own sediment and its own declared loss.
+- Room for the harvest is whole tanks that are empty and washed on the evening before harvest day.
+  The air above another wine doesn't count.
+- A day's work is limited by the liters pumped and the tanks washed, which the cellar master gives.
+- A tank that starts below its minimum fill has to be put right on the first day, or there's no plan.
 - A minimum fill is rounded up to a whole liter, and sediment counts toward it.
 - Nothing is pumped into a tank that's waiting to be racked, not even to top it up. Its clear wine
   may be drawn off in several goes.

@@ -94,4 +94,5 @@ few lines in src/cellar.stet that give a tank's wine, level and sediment, and `R
 - That the search finds a plan when there is one, and that it doesn't blend needlessly. These are
   compared with an exhaustive model, on tiny cellars. The search does miss a few plans, even there,
   and may then blend a wine that it didn't have to. It's also given larger cellars in which a few
-  large tanks have to be emptied, because there's no time to wash many small ones.
+  large tanks have to be emptied, because there's no time to wash many small ones. It can still miss
+  a plan that has almost no washing or pumping to spare.
