@@ -11,9 +11,13 @@ None.
 5. By harvest day, every wine that I listed is off its sediment, and the room that I asked for is
    empty and washed.
 6. No day asks for more pumping or washing than the crew can do.
-7. I'm never told that the job is impossible when it can be done.
+7. I'm never told that the job is impossible when it can be done, with my own tanks or with some of
+   my offers.
 8. A `#` never silently cuts a wine's name short.
-9. The figures printed after "There is a plan with" are ones with which there is a plan.
+9. The figures printed after "There is a plan with" are ones with which there is a plan. That
+   includes the tank that I'm advised to add.
+10. No order uses a tank that isn't mine or listed as hired, or uses a hired one outside its dates.
+    One that goes back is empty and washed by then.
 
 ## Other rules
 - An approved blend is a permission, in any proportions and for any two or more of its wines.
@@ -43,4 +47,20 @@ None.
 - Names of tanks and wines ignore case, and are printed as they were first written.
 - `start` can't be a closed day, a loss has to be less than what the tank holds, and each part of a
   blend has to be in a tank or be a blend.
+- A hired tank arrives empty and washed, before work on its `from` day. With `until`, it leaves after
+  work on that day, and is never room for the harvest. Without, it's like one of my own from then on.
+- A hire's dates may be closed days. So a tank that leaves on a Sunday is washed by the Saturday, and
+  one that arrives after the last working day is still room for the harvest.
+- Nothing is hired if a plan is found without, even one that blends. Otherwise the cheapest set of
+  offers with a plan is taken, before less blending or pumping. Ties go to fewer tanks, and then to
+  the set with the earliest line that the other lacks.
+- With more than six offers, the set needn't be the cheapest, but no plan was found with one of its
+  tanks left out.
+- If an offer has a tank's name, the mistake is in the offer's line, whichever comes first. Racking an
+  offer is a mistake in the `rack` line. A file still needs a tank of my own.
+- When there's no plan, the reasons and the advice allow for every offer. Extra days come at the end,
+  and move no offer's dates.
+- One more tank is only advised where more days or higher limits aren't. It has no minimum fill, is
+  here throughout, and may need some of the offers too. Its size is a multiple of 100 L, and no plan
+  was found with 100 L less.
 - The same file always gives the same answer.
