@@ -1,6 +1,7 @@
 // Works through a proposed plan step by step, and accepts it only if it keeps every rule. This is
 // the only way to make a Plan, so the search that proposes one doesn't have to be trusted.
-import ./cellar { Cellar, Contents }
+import time
+import ./cellar { Cellar, Contents, Hire, TankId }
 import ./steps { Step, after_steps, are_allowed, clear_total }
 
 // `night` is what the tanks hold when the day's steps are done.
@@ -16,6 +17,8 @@ pub type Breach =
   | too_many_days
   | not_racked
   | too_little_room
+  | outside_hire
+  | not_returnable
 
 spec fn meets_minimums(cellar: Cellar, tanks: [Contents]) -> Bool {
   tanks.size == cellar.tanks.size and every id in 0..tanks.size {
@@ -49,15 +52,47 @@ pub spec fn are_good_days(cellar: Cellar, days: [List<Step>]) -> Bool {
   every at, day in days { is_good_day(cellar, after_days(cellar, days[..at]), day) }
 }
 
+spec fn is_here(cellar: Cellar, id: TankId, date: time.Date) -> Bool {
+  tank = cellar.tanks.get(id) else return false
+  match tank.hire {
+    none => true
+    some(Hire { from, until: none, .. }) => from <= date
+    some(Hire { from, until: some(until), .. }) => from <= date <= until
+  }
+}
+
+pub spec fn has_its_tanks(cellar: Cellar, day: [Step], date: time.Date) -> Bool {
+  every step in day {
+    match step {
+      :pump(pump) => is_here(cellar, pump.source, date) and is_here(cellar, pump.target, date)
+      :drain(tank) | :wash(tank) => is_here(cellar, tank, date)
+    }
+  }
+}
+
+// Whether there's a workday for each day's steps, on which all of their tanks are in the cellar.
+pub spec fn keeps_dates(cellar: Cellar, days: [List<Step>]) -> Bool {
+  days.size <= cellar.workdays.size
+    and every at, day in days { has_its_tanks(cellar, day, cellar.workdays[at]) }
+}
+
+// No step touches a tank that has gone, so it ends as it was when it left.
+pub spec fn are_returnable(cellar: Cellar, tanks: [Contents]) -> Bool {
+  every id, tank in cellar.tanks {
+    if tank.hire is some(Hire { until: some(_), .. }) { tanks.get(id) is some(:clean) }
+  }
+}
+
 pub spec fn is_ready(cellar: Cellar, tanks: [Contents]) -> Bool {
   meets_minimums(cellar, tanks)
     and (every each in tanks { each is not :on_sediment(_, _, _) })
+    and are_returnable(cellar, tanks)
     and washed_room(cellar, tanks, cellar.tanks.size) >= cellar.room_needed
 }
 
 // Whether a crew that takes exactly these steps, in this order, keeps every rule.
 pub spec fn keeps_rules(cellar: Cellar, days: [List<Step>]) -> Bool {
-  days.size <= cellar.workdays.size
+  keeps_dates(cellar, days)
     and are_good_days(cellar, days)
     and is_ready(cellar, after_days(cellar, days))
 }
@@ -100,7 +135,29 @@ fn work_day(cellar: Cellar, edit tanks: [Contents], day: [Step]) {
   check_minimums(cellar, tanks)
 }
 
-// The liters of tanks that are empty, washed and large enough for the harvest.
+fn check_dates(cellar: Cellar, days: [List<Step>]) {
+  claim succeeds == keeps_dates(cellar, days)
+
+  if days.size > cellar.workdays.size { fail Breach.too_many_days }
+  for at, day in days {
+    if not day.all(
+      step => step.tanks().all(id => cellar.tanks[id].is_here_on(cellar.workdays[at]))
+    ) {
+      fail Breach.outside_hire
+    }
+  }
+}
+
+fn check_returns(cellar: Cellar, tanks: [Contents]) {
+  require tanks.size == cellar.tanks.size
+  claim succeeds == are_returnable(cellar, tanks)
+
+  for id, tank in cellar.tanks {
+    if tank.goes_back() and tanks[id] is not :clean { fail Breach.not_returnable }
+  }
+}
+
+// The liters of tanks that are empty, washed, large enough for the harvest and still here for it.
 pub fn harvest_room(cellar: Cellar, tanks: [Contents]) -> Int {
   var room = 0
   for id, tank in cellar.tanks {
@@ -113,7 +170,12 @@ pub fn harvest_room(cellar: Cellar, tanks: [Contents]) -> Int {
 spec fn washed_room(cellar: Cellar, tanks: [Contents], count: Int) -> Int {
   range_list(0, count).sum(id => {
     capacity = Int(cellar.tanks[id].capacity)
-    if tanks[id] is :clean and capacity >= cellar.smallest_harvest_tank { capacity } else { 0 }
+    stays = cellar.tanks[id].hire is not some(Hire { until: some(_), .. })
+    if tanks[id] is :clean and capacity >= cellar.smallest_harvest_tank and stays {
+      capacity
+    } else {
+      0
+    }
   })
 }
 
@@ -158,7 +220,7 @@ pub fn check(cellar: Cellar, proposal: [List<Step>]) -> Plan {
       and washed_room(cellar, result.end, cellar.tanks.size) >= cellar.room_needed
   }
 
-  if proposal.size > cellar.workdays.size { fail Breach.too_many_days }
+  check_dates(cellar, proposal)
 
   var tanks = copy cellar.start, days = List<Day>()
   for done, day in proposal {
@@ -174,6 +236,7 @@ pub fn check(cellar: Cellar, proposal: [List<Step>]) -> Plan {
 
   check_minimums(cellar, tanks)  // A plan may have no days at all.
   if tanks.any(each => each.needs_racking()) { fail Breach.not_racked }
+  check_returns(cellar, tanks)
   if harvest_room(cellar, tanks) < cellar.room_needed { fail Breach.too_little_room }
 
   // At the start and at the end, what isn't clear wine is sediment.

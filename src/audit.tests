@@ -1,4 +1,4 @@
-import ./samples { cellar_of, merlot, pump }
+import ./samples { cellar_of, hire, merlot, pump }
 
 // The wine has to be racked, and only fits the tank that it's in.
 fn crowded() -> Cellar {
@@ -40,4 +40,37 @@ test "the cellar has to be ready by harvest day" {
 
 test "a step that's refused spoils the plan" {
   expect check(crowded(), [[pump(0, 1, 950), :drain(0), pump(1, 0, 950)]]) fails :unwashed
+}
+
+// The second tank is hired, and the harvest needs no room.
+fn hiring(from: Int, until: Int?) -> Cellar {
+  var cellar = Cellar { ..crowded(), room_needed: 0 }
+  cellar.tanks[1].hire = hire(from, until)
+  cellar
+}
+
+test "a hired tank is only used from its first day to its last" {
+  work = out_and_back() + [:wash(1)]
+  expect check(hiring(2, 2), [work]) fails :outside_hire
+  expect check(hiring(2, 2), [[], work]) succeeds
+  expect check(hiring(2, 2), [[], [], work]) fails :outside_hire
+  expect check(hiring(2, none), [work]) fails :outside_hire
+  expect check(hiring(2, none), [[], [], work]) succeeds
+}
+
+test "a tank that goes back is empty and washed by then" {
+  expect check(hiring(1, 1), [out_and_back()]) fails :not_returnable
+  expect check(hiring(1, 1), [out_and_back(), [:wash(1)]]) fails :outside_hire
+  expect check(hiring(1, 2), [out_and_back(), [:wash(1)]]) succeeds
+  expect check(hiring(1, none), [out_and_back()]) succeeds
+
+  var cellar = hiring(1, 3)
+  cellar.tanks[1].minimum = 0
+  expect check(cellar, [copy out_and_back()[..3]]) fails :not_returnable
+}
+
+test "only a hired tank that stays is room for the harvest" {
+  proposal = [out_and_back() + [:wash(1)]]
+  expect check(Cellar { ..hiring(1, none), room_needed: 2000 }, proposal) succeeds
+  expect check(Cellar { ..hiring(1, 3), room_needed: 1 }, proposal) fails :too_little_room
 }

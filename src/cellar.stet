@@ -8,8 +8,16 @@ pub type Liters = Int where 0 <= it <= max_liters
 pub type TankId = Size  // A position in Cellar.tanks, and in any list of Contents.
 pub type WineId = Size  // A position in Cellar.wines.
 
+// A hired tank is here on both of these days. With no `until`, it stays through the harvest.
+pub data Hire { from: time.Date, until: time.Date?, price: Size }
+
 // `minimum` is the least that the tank may hold overnight, unless it's empty.
-pub data Tank { name: Text, capacity: Liters, minimum: Liters } where minimum <= capacity
+pub data Tank {
+  name: Text,
+  capacity: Liters,
+  minimum: Liters,
+  hire: Hire? = none,  // It's none for the cellar's own tanks.
+} where minimum <= capacity
 
 pub type Contents =
   | clean
@@ -65,11 +73,18 @@ pub fn Tank.keeps(self, contents: Contents) -> Bool {
   contents.is_empty() or contents.level() >= @minimum
 }
 
+pub fn Tank.goes_back(self) -> Bool { @hire is some(hire) and hire.until is not none }
+
+pub fn Tank.is_here_on(self, date: time.Date) -> Bool {
+  hire = @hire else return true
+  hire.from <= date and (hire.until is not some(until) or date <= until)
+}
+
 pub fn Blend.allows(self, wine: WineId) -> Bool { wine == @wine or @parts.has(wine) }
 
 // The room that this tank gives the harvest, once it's empty and washed.
 pub fn Cellar.room_in(self, tank: Tank) -> Liters {
-  if tank.capacity >= @smallest_harvest_tank { tank.capacity } else { 0 }
+  if tank.capacity >= @smallest_harvest_tank and not tank.goes_back() { tank.capacity } else { 0 }
 }
 
 // The tanks that can't be left overnight, if they hold these contents.

@@ -1,7 +1,7 @@
 // Cellars and steps for the other tests.
 import random
 import time
-import ./cellar { Blend, Cellar, Contents, Liters, Tank, TankId }
+import ./cellar { Blend, Cellar, Contents, Hire, Liters, Tank, TankId }
 import ./steps { Pump, Step }
 
 pub const merlot = 0
@@ -27,6 +27,11 @@ pub fn cellar_of(tanks: [(Liters, Contents)]) -> Cellar {
     liters_per_day: 2000,
     washes_per_day: 2,
   }
+}
+
+// The dates are days of September.
+pub fn hire(from: Int, until: Int?, price: Size = 0) -> Hire {
+  Hire { from: september(from), until: until.map(day => september(day)), price }
 }
 
 pub fn pump(source: TankId, target: TankId, liters: Liters) -> Step {
