@@ -1,6 +1,6 @@
 import random
 import ./cellar { Contents, Liters }
-import ./samples { cellar_of, merlot, pump }
+import ./samples { cellar_of, hire, merlot, pump }
 
 // It has three days, each of 2,000 L and two washes. A timetable doesn't look inside the tanks.
 fn roomy() -> Cellar {
@@ -55,4 +55,35 @@ test "the washable tanks are those that a wash can be booked for" (seed: u32) {
     is_booked = timetable.book(cellar, [:wash(tank)]) is not none
     expect washable.has(tank) == is_booked
   }
+}
+
+// Tank 7 is hired.
+fn hiring(from: Int, until: Int?) -> Cellar {
+  var cellar = roomy()
+  cellar.tanks[7].hire = hire(from, until)
+  cellar
+}
+
+fn out_and_back() -> List<Step> { [pump(0, 7, 500), :wash(0), pump(7, 0, 500)] }
+
+test "a job waits for a hired tank to arrive, but not for one that has gone" {
+  job = out_and_back()
+  expect lay_out(hiring(3, none), [job], []) == [[], [], job]
+  expect lay_out(hiring(1, 2), [[pump(0, 1, 2000)], job], [])
+    == [[pump(0, 1, 2000)], job + [:wash(7)]]
+  expect lay_out(hiring(1, 1), [[pump(0, 1, 2000)], job], []) is none
+}
+
+test "a tank that goes back keeps a wash, which later jobs can't take" {
+  job = out_and_back()
+  other: List<Step> = [:wash(1), pump(2, 1, 1)]
+  expect lay_out(hiring(1, 1), [job, other], []) == [job + [:wash(7)], other]
+  expect lay_out(hiring(1, 2), [job, other], []) == [job + other, [:wash(7)]]
+  expect lay_out(Cellar { ..hiring(1, 1), washes_per_day: 1 }, [job], []) is none
+}
+
+test "a tank that goes back keeps the pumping that will empty it" {
+  (out, other, back) = (pump(0, 7, 1000), pump(1, 2, 1), pump(7, 0, 1000))
+  expect lay_out(hiring(1, 1), [[out], [back], [other]], []) == [[out, back, :wash(7)], [other]]
+  expect lay_out(hiring(1, 1), [[out], [other]], []) is none
 }
