@@ -75,6 +75,10 @@ pub fn Tank.keeps(self, contents: Contents) -> Bool {
 
 pub fn Tank.goes_back(self) -> Bool { @hire is some(hire) and hire.until is not none }
 
+pub fn Tank.has_same_dates(self, other: Tank) -> Bool {
+  @hire?.from == other.hire?.from and @hire?.until == other.hire?.until
+}
+
 pub fn Tank.is_here_on(self, date: time.Date) -> Bool {
   hire = @hire else return true
   hire.from <= date and (hire.until is not some(until) or date <= until)

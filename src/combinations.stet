@@ -11,7 +11,7 @@ data Entry {
   capacity: Int,
   minimum: Int,
   capacity_from_here: Int,  // The total of this entry and all that follow it.
-  next_kind: Size,          // The next entry with another capacity or minimum.
+  next_kind: Size,          // The next entry with another capacity, minimum or dates.
 }
 
 // Tanks to choose from, largest first.
@@ -22,8 +22,8 @@ pub spec fn Stock.is_of(self, tanks: [Tank], ids: [TankId]) -> Bool {
     and is_permutation(entry_kinds(tanks, @entries), kinds_of(tanks, ids))
 }
 
-// Tanks with the same capacity and minimum are interchangeable, so of those, a combination always
-// takes the ones that come first in `ids`.
+// Tanks with the same capacity, minimum and dates are interchangeable, so of those, a combination
+// always takes the ones that come first in `ids`.
 pub fn Stock.new(tanks: [Tank], ids: [TankId]) -> Stock {
   claim result.is_of(tanks, ids)
 
@@ -41,7 +41,8 @@ pub fn Stock.new(tanks: [Tank], ids: [TankId]) -> Stock {
     var next_kind: Size = position + 1
     if entries.last() is some(next)
         and next.capacity == tank.capacity
-        and next.minimum == tank.minimum {
+        and next.minimum == tank.minimum
+        and tanks[next.id].has_same_dates(tank) {
       next_kind = next.next_kind
     }
 

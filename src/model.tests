@@ -1,6 +1,7 @@
 // A slow, plain version of the problem, written from SPEC.md and README.md. It tries every order of
 // washing and of pumping single liters, so it knows for certain whether a tiny cellar has a plan.
 // It uses only the cellar's data, and none of the program's functions.
+import time
 import ./cellar { Cellar }
 
 const no_wine = -1
@@ -24,9 +25,14 @@ pub fn has_plan(cellar: Cellar) -> Bool {
   })
 
   var mornings: List<List<Vat>> = [start], seen = Set<List<Vat>>()
-  for _ in cellar.workdays {
-    nights = evenings(cellar, mornings).filter(vats => keeps_overnight(cellar, vats))
+  for day, date in cellar.workdays {
+    tomorrow = cellar.workdays.get(day + 1) else cellar.harvest_day
+    nights =
+      evenings(cellar, date, mornings).filter(vats => keeps_overnight(cellar, vats, tomorrow))
     if nights.any(vats => is_ready(cellar, vats)) { return true }
+
+    // A morning that's been tried may lead further once another tank has arrived.
+    if cellar.tanks.any(tank => tank.hire is some(hire) and hire.from > date) { seen.clear() }
     mornings = nights.filter(vats => not seen.has(vats))
     seen.extend(mornings)
   }
@@ -34,8 +40,10 @@ pub fn has_plan(cellar: Cellar) -> Bool {
   false
 }
 
-fn keeps_overnight(cellar: Cellar, vats: [Vat]) -> Bool {
+fn keeps_overnight(cellar: Cellar, vats: [Vat], tomorrow: time.Date) -> Bool {
   for id, vat in vats {
+    is_leaving = cellar.tanks[id].hire?.until is some(until) and until < tomorrow
+    if is_leaving and vat.wine != no_wine { return false }
     if 0 < vat.liters < cellar.tanks[id].minimum { return false }
   }
 
@@ -45,7 +53,9 @@ fn keeps_overnight(cellar: Cellar, vats: [Vat]) -> Bool {
 fn is_ready(cellar: Cellar, vats: [Vat]) -> Bool {
   var room = 0
   for id, tank in cellar.tanks {
-    if vats[id].wine == no_wine and tank.capacity >= cellar.smallest_harvest_tank {
+    if tank.hire?.until is not none {
+      if vats[id].wine != no_wine { return false }
+    } else if vats[id].wine == no_wine and tank.capacity >= cellar.smallest_harvest_tank {
       room += tank.capacity
     }
   }
@@ -54,7 +64,10 @@ fn is_ready(cellar: Cellar, vats: [Vat]) -> Bool {
 }
 
 // All that the tanks could hold after a day's work. Each round pumps one more liter.
-fn evenings(cellar: Cellar, mornings: [List<Vat>]) -> List<List<Vat>> {
+fn evenings(cellar: Cellar, date: time.Date, mornings: [List<Vat>]) -> List<List<Vat>> {
+  here = cellar.tanks.map(
+    tank => tank.hire is not some(hire) or hire.from <= date <= (hire.until else date)
+  )
   var seen = Set<State>(), round = mornings.map(vats => State { vats, washes: 0 })
   for _ in 0..=cellar.liters_per_day {
     var next_round = List<State>()
@@ -62,6 +75,7 @@ fn evenings(cellar: Cellar, mornings: [List<Vat>]) -> List<List<Vat>> {
       if seen.has(state) { continue }
       seen.add(state)
       for id, vat in state.vats {
+        if not here[id] { continue }
         if vat.liters == 0 and vat.wine != no_wine and state.washes < cellar.washes_per_day {
           var washed = State { ..state, washes: state.washes + 1 }
           washed.vats[id].wine = no_wine
@@ -69,7 +83,7 @@ fn evenings(cellar: Cellar, mornings: [List<Vat>]) -> List<List<Vat>> {
         }
 
         for target in 0..state.vats.size {
-          next_round.append(pump_a_liter(cellar, state, id, target))
+          if here[target] { next_round.append(pump_a_liter(cellar, state, id, target)) }
         }
       }
     }

@@ -14,9 +14,13 @@ pub type Verdict =
 // A change with which the search did find a plan.
 pub type Remedy = more_days(workdays: Size) | higher_limits(liters: Liters, washes: Size)
 
+// Extra days are dated harvest day, when every tank that goes back has gone.
 pub fn Remedy.applied_to(self, cellar: Cellar) -> Cellar {
   match self {
-    :more_days(count) => Cellar { ..cellar, workdays: List.filled(count, cellar.harvest_day) }
+    :more_days(count) => Cellar {
+      ..cellar,
+      workdays: List.filled_by(count, day => cellar.workdays.get(day) else cellar.harvest_day),
+    }
     :higher_limits(liters, washes) => Cellar {
       ..cellar,
       liters_per_day: liters,
@@ -107,12 +111,8 @@ fn look_for_remedy(cellar: Cellar, closest: [Contents], effort: Int) -> Verdict 
   :not_found(closest, none)
 }
 
-// Only the number of the extra days matters, and not their dates.
 fn with_more_days(cellar: Cellar) -> Cellar {
-  Cellar {
-    ..cellar,
-    workdays: cellar.workdays + List.filled(30 + 2 * cellar.tanks.size, cellar.harvest_day),
-  }
+  Remedy.more_days(cellar.workdays.size + 30 + 2 * cellar.tanks.size).applied_to(cellar)
 }
 
 fn with_limits_times(cellar: Cellar, factor: Size) -> Cellar {

@@ -1,7 +1,9 @@
 import ./cellar { Blend, WineId }
 import ./model
 import ./planted { tight_cellar }
-import ./samples { house_red, merlot, syrah, tiny_cellar, tiny_cellar_with_blends, white }
+import ./samples {
+  house_red, merlot, syrah, tiny_cellar, tiny_cellar_with_blends, tiny_cellar_with_hires, white,
+}
 
 const test_effort = 3_000_000
 
@@ -129,4 +131,30 @@ test "it finds plans that need blends that overlap or nest" {
 test "a tight cellar of real size that has a plan is never called impossible" (seed: u32) {
   set_time_limit(120s)
   expect decide(tight_cellar(seed, 6 + seed % 25), 300_000) is not :impossible(_)
+}
+
+test "with hired tanks, it finds a plan exactly when trying everything does" {
+  set_time_limit(120s)
+  var plans = 0
+  for seed in 0..150 {
+    cellar = tiny_cellar_with_hires(seed)
+    is_planned = decide(cellar, test_effort) is :planned(_)
+    expect (seed, is_planned) == (seed, model.has_plan(cellar))
+    if is_planned { plans += 1 }
+  }
+
+  expect 50 < plans < 100
+}
+
+test "extra days come at the end, and move no hired tank's dates" {
+  var cellar = samples.cellar_of([(1000, :on_sediment(merlot, 950, 50)), (1000, :clean)])
+  cellar.tanks[1].hire = samples.hire(3, 3)
+  cellar.washes_per_day = 1
+  expect decide(cellar, test_effort) is :not_found(_, some(:higher_limits(2000, 2)))
+
+  // A tank that stays can still be used on the extra days.
+  cellar.tanks[1].hire = samples.hire(3, none)
+  cellar.room_needed = 1000
+  cellar.workdays.truncate(2)
+  expect decide(cellar, test_effort) is :not_found(_, some(:more_days(3)))
 }

@@ -8,13 +8,15 @@ pub data Progress {
   unracked_liters: Int = 0,
   underfilled_tanks: Int = 0,
   liters_to_settle: Int = 0,  // For each underfilled tank, to top it up or empty it.
+  loaned_tanks: Int = 0,      // Hired tanks that have to go back, and have wine in them.
+  liters_to_return: Int = 0,  // What those hold, beyond their part of `liters_to_settle`.
   room: Int = 0,              // It counts empty tanks that are still dirty.
 
   // The part of `room` that there's no time to wash. That depends on the timetable, and not on any
   // one tank, so the search sets it.
   late_room: Int = 0,
 
-  // These are hashes, in which two tanks of the same size and minimum are interchangeable.
+  // These are hashes, in which two tanks of the same size, minimum and dates are interchangeable.
   layout: u64 = 0,
   empty_tanks: u64 = 0,
 }
@@ -44,12 +46,21 @@ fn Progress.count(edit self, cellar: Cellar, id: TankId, contents: Contents, sig
     @unracked_liters += sign * contents.clear_liters()
   }
 
+  to_settle = min(tank.shortfall(contents), contents.clear_liters())
   if not tank.keeps(contents) {
     @underfilled_tanks += sign
-    @liters_to_settle += sign * min(tank.shortfall(contents), contents.clear_liters())
+    @liters_to_settle += sign * to_settle
   }
 
-  shape = hash([tank.capacity, tank.minimum])
+  var shape = hash([tank.capacity, tank.minimum])
+  if tank.hire is some(hire) {
+    shape ^= hash([hire.from.day_number(), (hire.until else cellar.harvest_day).day_number()])
+    if tank.goes_back() and not contents.is_empty() {
+      @loaned_tanks += sign
+      @liters_to_return += sign * (contents.clear_liters() - to_settle)
+    }
+  }
+
   if contents.is_empty() {
     @room += sign * cellar.room_in(tank)
     @empty_tanks = @empty_tanks +% shape *% u64.wrap(sign)
@@ -71,7 +82,10 @@ pub fn Progress.room_missing(self, cellar: Cellar) -> Int {
 
 // Whether only washing is left to do, and there's time for it.
 pub fn Progress.is_done(self, cellar: Cellar) -> Bool {
-  @unracked_tanks == 0 and @underfilled_tanks == 0 and @room_missing(cellar) == 0
+  @unracked_tanks == 0
+    and @underfilled_tanks == 0
+    and @loaned_tanks == 0
+    and @room_missing(cellar) == 0
 }
 
 // Two states with the same outlook have much the same moves ahead of them.

@@ -116,3 +116,34 @@ pub fn tiny_cellar_with_blends(seed: Int) -> Cellar {
   rng.shuffle(edit cellar.blends)
   cellar
 }
+
+// Tiny tanks for hire, on any of a tiny cellar's three days. Their sizes and prices often tie.
+pub fn tiny_offers(seed: Int, count: Size) -> List<Tank> {
+  var rng = random.stream(seed, 2), offers = List<Tank>()
+  for number in 0..count {
+    capacity = 3 + rng.below(6)
+    minimum = if rng.below(4) == 0 { 0 } else { capacity - rng.below(3) }
+    from = max(rng.below(4), 1)
+    until: Int? = if rng.below(4) == 0 { none } else { rng.between(from, 3) }
+    offers.push(Tank {
+      name: "H{number}",
+      capacity,
+      minimum,
+      hire: hire(from, until, rng.below(4)),
+    })
+  }
+
+  offers
+}
+
+// A tiny cellar with up to three tanks of its own, none of them empty, and two hired ones.
+pub fn tiny_cellar_with_hires(seed: Int) -> Cellar {
+  cellar = tiny_cellar(seed)
+  own = cellar.tank_ids().filter(id => not cellar.start[id].is_empty()).first_items(3)
+  Cellar {
+    ..cellar,
+    tanks: own.map(id => cellar.tanks[id]) + tiny_offers(seed, 2),
+    start: own.map(id => cellar.start[id]) + [:clean, :clean],
+    room_needed: cellar.room_needed * (seed % 2) / 2,
+  }
+}

@@ -18,6 +18,7 @@ pub type Outcome = found(Proposal) | stuck(closest: List<Contents>)
 const racking_weight = 64
 const room_weight = 32
 const underfill_weight = 48
+const return_weight = 48
 const blending_weight = 24
 
 data Pass { width: Size, breadth: Breadth, patience: Int }  // It ends after that many idle moves.
@@ -47,6 +48,7 @@ type Lane =
   | settled      // Every tank could be left overnight.
   | job_begun    // One move has been made since the cellar was settled.
   | job_continued
+  | on_loan  // It would be settled, but there's wine in a hired tank that has to go back.
 
 data Node {
   contents: List<Contents>,
@@ -165,6 +167,7 @@ fn Search.work_left(self, progress: Progress, lane: Lane) -> Int {
   racking_weight * (progress.unracked_liters + progress.unracked_tanks * @step_cost())
     + @room_cost(progress.room_missing(@cellar))
     + underfill_weight * (progress.liters_to_settle + progress.underfilled_tanks * @step_cost())
+    + return_weight * progress.liters_to_return
 }
 
 // Room comes in whole tanks, so even the last liter of it is worth emptying the largest for.
@@ -176,10 +179,13 @@ fn Search.room_cost(self, missing: Int) -> Int {
 fn Search.step_cost(self) -> Int { @tank_cost.ceil_div(10) }
 
 fn next_lane(lane: Lane, progress: Progress) -> Lane {
-  if progress.underfilled_tanks == 0 { return :settled }
+  if progress.underfilled_tanks == 0 {
+    return if progress.loaned_tanks == 0 { :settled } else { :on_loan }
+  }
+
   match lane {
     :first_night => :first_night
-    :settled => :job_begun
+    :settled | :on_loan => :job_begun
     :job_begun | :job_continued => :job_continued
   }
 }
@@ -250,7 +256,7 @@ fn Search.judge(
 // A tank with a low minimum can be emptied over several days. It gives no room until the last of
 // them, so they have to be judged as one move. Racking needs no such help, since each liter counts.
 fn Search.may_take_days(self, node: Node, move: [Step]) -> Bool {
-  node.lane is :settled and move.all(step => {
+  node.lane is :settled | :on_loan and move.all(step => {
     :pump(pump) = step else return true
     @cellar.tanks[pump.source].minimum <= @cellar.liters_per_day
       and not node.contents[pump.source].needs_racking()
@@ -329,7 +335,7 @@ fn Search.make_node(edit self, parent: Node, candidate: Candidate) -> Node? {
 
   make_move(@cellar, edit node.contents, candidate.move)
   node.queue_washes(@cellar, timetable)
-  if node.lane is :settled {
+  if node.lane is :settled | :on_loan {
     node.timetable = timetable
     node.jobs.push(Frozen.of(replace(edit node.open_job, [])))
   }
@@ -340,7 +346,8 @@ fn Search.make_node(edit self, parent: Node, candidate: Candidate) -> Node? {
 // Cuts each pump into jobs of a day or less. Returns none if one of them would leave a tank
 // underfilled, or if there's no day for it.
 fn Search.spread_over_days(edit self, parent: Node, candidate: Candidate) -> Node? {
-  var node = Node { ..parent, progress: candidate.progress, cost: candidate.cost }
+  lane = next_lane(parent.lane, candidate.progress)
+  var node = Node { ..parent, progress: candidate.progress, lane, cost: candidate.cost }
   daily = @cellar.liters_per_day
   for step in candidate.move {
     :pump(pump) = step else continue
@@ -367,7 +374,8 @@ fn Search.spread_over_days(edit self, parent: Node, candidate: Candidate) -> Nod
 // Washes the empty tanks, the most useful first. Returns none if that wouldn't be enough.
 fn Search.finish(self, node: Node) -> Proposal? {
   if not node.progress.is_done(@cellar) { return none }
-  dirty = @cellar.tank_ids().filter(id => node.contents[id] is :dirty(_))
+  dirty = @cellar.tank_ids()
+    .filter(id => node.contents[id] is :dirty(_) and not @cellar.tanks[id].goes_back())
   washes = dirty.sorted_by(id => -@cellar.tanks[id].capacity).map(id => Step.wash(id))
   days = timetable.lay_out(@cellar, node.jobs.map(job => copy job[..]), washes)
     else panic("these jobs were booked before")

@@ -1,7 +1,7 @@
 import random
 import ./audit
 import ./cellar { Liters, Tank }
-import ./samples { Sketch, cellar_of, house_red, merlot, pump, syrah, white }
+import ./samples { Sketch, cellar_of, hire, house_red, merlot, pump, syrah, white }
 
 const test_effort = 300_000
 
@@ -179,4 +179,21 @@ test "a large tank's wine goes into clean tanks if there's no time to wash other
   count = liters.ceil_div(1000)
   for _ in 0..count { cellar.add_tank(liters.ceil_div(count), 95, :clean) }
   expect plan(cellar, effort: 20_000_000) is not none  // The program has ten times as much.
+}
+
+test "a wine waits overnight in a hired tank, which then goes back washed" {
+  var cellar = cellar_of([(1500, :on_sediment(merlot, 1400, 50)), (1500, :clean)])
+  cellar.tanks[1].hire = hire(2, 3)
+  expect plan(cellar) == [[], [pump(0, 1, 1400), :drain(0), :wash(0)], [pump(1, 0, 1400), :wash(1)]]
+
+  cellar.tanks[1].hire = hire(2, 2)
+  expect plan(cellar) is none
+}
+
+test "hired tanks of one size aren't interchangeable if their dates differ" {
+  lees = [merlot, syrah].map(wine => (Liters(1000), Contents.on_sediment(wine, 950, 50)))
+  var cellar = cellar_of(lees + [(5000, :clean), (5000, :clean)])
+  cellar.tanks[2].hire = hire(1, 1)
+  cellar.tanks[3].hire = hire(3, 3)
+  expect plan(cellar)?.map(day => liters_pumped(day)) == [1900, 0, 1900]
 }

@@ -39,17 +39,26 @@ pub fn WashQueue.late_room_after(
   // No step takes more than one wash, now or later.
   if @late.is_empty() and @spare_washes >= move.size { return 0 }
 
-  var emptied = List<TankId>(), filled = List<TankId>()
+  var emptied = List<TankId>(), filled = List<TankId>(), loaned = List<TankId>()
   for step in move {
     :pump(pump) = step else continue
-    if after[pump.source].is_empty() { emptied.push_unique(pump.source) }
+    if after[pump.source].is_empty() and not cellar.tanks[pump.source].goes_back() {
+      emptied.push_unique(pump.source)
+    }
+
+    // A tank that goes back has a wash set aside as soon as it's filled.
+    if before[pump.target] is :clean and cellar.tanks[pump.target].goes_back() {
+      loaned.push_unique(pump.target)
+    }
+
     if before[pump.target] is :dirty(_) and room(cellar, pump.target) > 0 {
       filled.push_unique(pump.target)
     }
   }
 
   still_late = @late_room - filled.sum(id => if @late.has(id) { room(cellar, id) } else { 0 })
-  extra_washes = steps.wash_count(move) + emptied.size - filled.count(id => not @late.has(id))
+  extra_washes =
+    steps.wash_count(move) + emptied.size + loaned.size - filled.count(id => not @late.has(id))
   shortage = extra_washes - @spare_washes
   if shortage <= 0 { return still_late }
 
