@@ -94,14 +94,15 @@ fn pumping_blockers(cellar: Cellar) -> List<Blocker> {
   found
 }
 
-// When a tank is drained, all the wine is in the others, though they needn't be well filled.
+// When a tank is drained, all the wine is in the others, though they needn't be well filled. It's
+// generous to treat the hired tanks as if they were all here that day.
 fn racking_blockers(cellar: Cellar, lots: [Lot], effort: Int) -> List<Blocker> {
   proved require are_lots_of(cellar, lots)
   claim if has_plan(cellar) { result.is_empty() }
 
   daytime = Cellar {
     ..cellar,
-    tanks: cellar.tanks.map(tank => Tank { ..tank, minimum: 0 }),
+    tanks: cellar.tanks.map(tank => Tank { ..tank, minimum: 0, hire: none }),
     room_needed: 0,
   }
 
@@ -124,18 +125,20 @@ fn racking_blockers(cellar: Cellar, lots: [Lot], effort: Int) -> List<Blocker> {
   })
 }
 
-// These get more general as they go, and the later ones would only repeat the earlier ones.
+// These are about harvest day, when the tanks that go back have gone. They get more general as they
+// go, and the later ones would only repeat the earlier ones.
 fn layout_blockers(cellar: Cellar, lots: [Lot], effort: Int) -> List<Blocker> {
   proved require are_lots_of(cellar, lots)
   claim if has_plan(cellar) { result.is_empty() }
 
   var found = List<Blocker>()
-  ids = cellar.tank_ids()
+  ids = cellar.tank_ids().filter(id => not cellar.tanks[id].goes_back())
   proof a_plan_ends_in_a_layout(cellar, cellar, lots, ids)
   proof a_plan_ends_in_a_layout(cellar, Cellar { ..cellar, room_needed: 0 }, lots, ids)
   proof what_a_layout_shows(cellar, lots, ids)
-  air = cellar.tanks.sum(tank => Int(tank.capacity)) - lots.sum(lot => lot.liters)
-  most = min(air, cellar.tanks.sum(tank => Int(cellar.room_in(tank))))
+  capacity = ids.sum(id => Int(cellar.tanks[id].capacity))
+  air = capacity - lots.sum(lot => lot.liters)
+  most = min(air, ids.sum(id => Int(cellar.room_in(cellar.tanks[id]))))
   if most < cellar.room_needed { found.push(:too_little_space(most)) }
 
   stock = Stock(cellar.tanks, ids)
@@ -148,7 +151,9 @@ fn layout_blockers(cellar: Cellar, lots: [Lot], effort: Int) -> List<Blocker> {
     proof what_a_layout_shows(cellar, lots[done..], ids)
     var left = effort / lots.size
     if not has_fit(stock, lot.liters, lot.liters, edit left) and left > 0 {
-      found.push(:no_combination(lot, nearest_fits(cellar, stock, lot.liters, effort / lots.size)))
+      found.push(
+        :no_combination(lot, nearest_fits(stock, capacity, lot.liters, effort / lots.size))
+      )
     }
   }
 
@@ -164,11 +169,10 @@ fn has_fit(stock: Stock, liters: Int, available: Int, edit effort: Int) -> Bool 
 
 // Returns the nearest amounts below and above `liters` that do fit, or nothing if that takes too
 // long.
-fn nearest_fits(cellar: Cellar, stock: Stock, liters: Int, effort: Int) -> List<Int> {
+fn nearest_fits(stock: Stock, capacity: Int, liters: Int, effort: Int) -> List<Int> {
   var left = effort
-  total = cellar.tanks.sum(tank => Int(tank.capacity))
   below = first_where(1, liters, amount => not has_fit(stock, amount, liters, edit left)) - 1
-  above = first_where(liters, total, amount => has_fit(stock, liters, amount, edit left))
+  above = first_where(liters, capacity, amount => has_fit(stock, liters, amount, edit left))
   if left <= 0 { [] } else if below == 0 { [above] } else { [below, above] }
 }
 

@@ -2,7 +2,8 @@ import ./cellar { Blend, Contents, Liters }
 import ./model
 import ./planted { tight_cellar }
 import ./samples {
-  cellar_of, house_red, merlot, syrah, tiny_cellar, tiny_cellar_with_blends, white,
+  cellar_of, hire, house_red, merlot, syrah, tiny_cellar, tiny_cellar_with_blends,
+  tiny_cellar_with_hires, white,
 }
 
 fn blockers_in(cellar: Cellar) -> List<Blocker> { find(cellar, 100_000) }
@@ -97,4 +98,29 @@ test "one liter more of room, or less of pumping, blocks many of those cellars" 
   expect found.count(each => each is :no_layout_with_room) >= 10
   expect found.count(each => each is :too_much_to_rack(_)) >= 10
   expect found.count(each => each is :too_large_to_rack(_, _)) >= 10
+}
+
+test "a tank that goes back can take a wine while it's racked, but not on harvest day" {
+  var cellar = cellar_of([(1000, :on_sediment(merlot, 950, 50)), (700, :clean), (700, :clean)])
+  for id in [1, 2] { cellar.tanks[id].hire = hire(1, 3) }
+  expect blockers_in(cellar) == []
+  expect blockers_in(Cellar { ..cellar, room_needed: 51 }) == [:too_little_space(50)]
+
+  cellar = Cellar { ..cellar, start: [:filled(merlot, 700), :clean, :clean] }
+  expect blockers_in(cellar) == [:no_combination(Lot { wines: [merlot], liters: 700 }, [900])]
+  cellar.tanks[1].hire = hire(1, none)
+  expect blockers_in(cellar) == []
+}
+
+test "no blocker is reported for a cellar that has a plan with its hired tanks" {
+  set_time_limit(120s)
+  var blocked = 0
+  for seed in 0..300 {
+    cellar = tiny_cellar_with_hires(seed)
+    if blockers_in(cellar).is_empty() { continue }
+    expect (seed, model.has_plan(cellar)) == (seed, false)
+    blocked += 1
+  }
+
+  expect blocked > 30
 }

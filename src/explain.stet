@@ -81,6 +81,8 @@ fn unmet_needs(cellar: Cellar, contents: [Contents]) -> List<Text> {
     if contents[id].is_empty() { room += cellar.room_in(tank) }
     if contents[id].needs_racking() {
       needs.push("{tank.name} still has {holding(cellar, contents[id])} on its sediment.")
+    } else if tank.goes_back() and not contents[id].is_empty() {
+      needs.push("{tank.name} has to go back, but still has {holding(cellar, contents[id])}.")
     }
   }
 

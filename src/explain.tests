@@ -1,6 +1,6 @@
 import ./model
 import ./planner
-import ./samples { tiny_cellar }
+import ./samples { cellar_of, hire, merlot, tiny_cellar }
 
 fn figure(word: Str) -> Int {
   word.replace(",", "").to_int() else panic("{word} isn't a number")
@@ -50,4 +50,11 @@ test "the exhaustive model has a plan with the figures that the advice prints" {
 
   // A wrong figure only shows in a cellar that can't do without the right one.
   expect needed_days > 10 and needed_liters > 10 and needed_washes > 10
+}
+
+test "the closest attempt names a hired tank that it couldn't empty" {
+  var cellar = cellar_of([(1000, :on_sediment(merlot, 950, 50)), (1000, :clean)])
+  cellar.tanks[1].hire = hire(1, 1)
+  expect unmet_needs(cellar, [:dirty(none), :filled(merlot, 950)])
+    == ["T1 has to go back, but still has 950 L of Merlot."]
 }

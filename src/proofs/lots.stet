@@ -231,7 +231,7 @@ proof fn a_ready_cellar_is_a_layout(
 
 spec fn is_daytime(cellar: Cellar, daytime: Cellar) -> Bool {
   daytime.room_needed == 0
-    and daytime.tanks == cellar.tanks.map(tank => Tank { ..tank, minimum: 0 })
+    and daytime.tanks == cellar.tanks.map(tank => Tank { ..tank, minimum: 0, hire: none })
 }
 
 proof fn a_spare_tank_leaves_a_layout(
