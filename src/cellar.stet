@@ -39,6 +39,8 @@ pub data Cellar {
   smallest_harvest_tank: Liters,
   liters_per_day: Liters,
   washes_per_day: Size,
+  // The tanks for hire. A plan can only use those that are in `tanks` too.
+  offers: List<Tank> = [],
 } where start.size == tanks.size and every id, tank in tanks { start[id].level() <= tank.capacity }
 
 // Returns none for an empty tank.

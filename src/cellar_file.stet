@@ -2,15 +2,17 @@
 import graph
 import time
 import unicode
-import ./cellar { Blend, Cellar, Contents, Liters, Tank, WineId }
+import ./cellar { Blend, Cellar, Contents, Hire, Liters, Tank, WineId }
 import ./words { Mistake, Percent, Words }
 
 data TankLine { name: Text, capacity: Liters, min_fill: Percent?, contents: Contents }
+data OfferLine { line: Int, name: Text, capacity: Liters, min_fill: Percent?, hire: Hire }
 data RackLine { line: Int, tank: Text, loss: Liters }
 
 // What's been read so far. Its maps are keyed by unicode.name_key, so that case doesn't matter.
 data Draft {
   tanks: Map<Text, TankLine> = Map(),
+  offers: Map<Text, OfferLine> = Map(),
   wine_ids: Map<Text, WineId> = Map(),
   wines: List<Text> = [],
   racks: List<RackLine> = [],
@@ -48,6 +50,7 @@ fn Draft.read_line(edit self, edit words: Words) {
   keyword = words.next("a keyword")
   match keyword {
     "tank" => @read_tank(edit words)
+    "hire" => @read_offer(edit words)
     "rack" => {
       tank = words.name("a tank's name")
       words.keyword("loss")
@@ -73,7 +76,7 @@ fn Draft.read_setting(edit self, keyword: Str, edit words: Words) {
       if words.accept("min-tank") { @smallest_harvest_tank = words.number("a size in liters", 1) }
     }
     else => fail words.unexpected(
-      "start, harvest, closed, room, min-fill, pump, washes, tank, rack or blend",
+      "start, harvest, closed, room, min-fill, pump, washes, tank, hire, rack or blend",
       keyword,
     )
   }
@@ -99,6 +102,25 @@ fn Draft.read_tank(edit self, edit words: Words) {
   }
 
   @tanks[key] = TankLine { name, capacity, min_fill, contents }
+}
+
+fn Draft.read_offer(edit self, edit words: Words) {
+  name = words.name("a tank's name")
+  key = unicode.name_key(name)
+  if @offers.has(key) { fail words.mistake("there's already an offer {name}") }
+
+  capacity = words.number("a size in liters", 1)
+  min_fill: Percent? = if words.accept("min-fill") { words.percent() } else { none }
+  words.keyword("from")
+  from = words.date()
+  until: time.Date? = if words.accept("until") { words.date() } else { none }
+  if until is some(last) and last < from {
+    fail words.mistake("\"until\" can't be before \"from\"")
+  }
+
+  words.keyword("price")
+  hire = Hire { from, until, price: words.number("a price", 0) }
+  @offers[key] = OfferLine { line: words.line, name, capacity, min_fill, hire }
 }
 
 fn Draft.read_blend(edit self, edit words: Words) {
@@ -153,6 +175,7 @@ fn Draft.into_cellar(edit self) -> Cellar {
 
   min_fill = @min_fill else fail missing("min-fill")
   harvest_day = @harvest else fail missing("harvest")
+  start = @start else fail missing("start")
   Cellar {
     tanks: @tanks.map((_, tank) => {
       minimum = minimum_liters(tank.capacity, tank.min_fill else min_fill)
@@ -161,13 +184,33 @@ fn Draft.into_cellar(edit self) -> Cellar {
     start: @tanks.map((_, tank) => tank.contents),
     wines: @wines,
     blends: @blends.map(((_, blend)) => blend),
-    workdays: @workdays(@start else fail missing("start"), harvest_day),
+    workdays: @workdays(start, harvest_day),
     harvest_day,
     room_needed: @room else fail missing("room"),
     smallest_harvest_tank: @smallest_harvest_tank,
     liters_per_day: @pump else fail missing("pump"),
     washes_per_day: @washes else fail missing("washes"),
+    offers: @offers.values().map(offer => @offered_tank(offer, min_fill, start, harvest_day)),
   }
+}
+
+fn Draft.offered_tank(
+  self,
+  offer: OfferLine,
+  min_fill: Percent,
+  start: time.Date,
+  harvest: time.Date,
+) -> Tank {
+  OfferLine { line, name, capacity, hire, .. } = offer
+  if @tanks.has(unicode.name_key(name)) {
+    fail Mistake { line, message: "there's already a tank {name}" }
+  }
+
+  if hire.from < start or (hire.until else hire.from) >= harvest {
+    fail Mistake { line, message: "a hire's dates have to be from start to the day before harvest" }
+  }
+
+  Tank { name, capacity, minimum: minimum_liters(capacity, offer.min_fill else min_fill), hire }
 }
 
 fn minimum_liters(capacity: Liters, min_fill: Percent) -> Liters {
@@ -202,8 +245,12 @@ fn Draft.check_blend_nesting(self) {
 
 fn Draft.mark_sediment(edit self, rack: RackLine) {
   line = rack.line
-  edit tank = @tanks.get(unicode.name_key(rack.tank))
-    else fail Mistake { line, message: "there's no tank {rack.tank}" }
+  key = unicode.name_key(rack.tank)
+  if @offers.get(key) is some(offer) and not @tanks.has(key) {
+    fail Mistake { line, message: "{offer.name} is for hire, so it can't be racked" }
+  }
+
+  edit tank = @tanks.get(key) else fail Mistake { line, message: "there's no tank {rack.tank}" }
   if tank.contents.needs_racking() {
     fail Mistake { line, message: "{tank.name} is racked twice" }
   }

@@ -1,4 +1,4 @@
-import ./samples { september }
+import ./samples { hire, september }
 
 const settings = "start 2027-09-01\nharvest 2027-09-07\nroom 0\nmin-fill 95%\npump 500\nwashes 2\n"
 
@@ -56,7 +56,7 @@ test mistake_in {
     `line 7: expected a size in liters from 1 to 1000000000, but found "1000000001"`
   "tank A 5 min-fill 101%"              => `line 7: expected a whole percentage from 0% to 100%, but found "101%"`
   "tank A 5 min-fill 50"                => `line 7: expected a whole percentage from 0% to 100%, but found "50"`
-  "rak A loss 1"                        => `line 7: expected start, harvest, closed, room, min-fill, pump, washes, tank, rack or blend, but found "rak"`
+  "rak A loss 1"                        => `line 7: expected start, harvest, closed, room, min-fill, pump, washes, tank, hire, rack or blend, but found "rak"`
   "tank A 5 holds 6 Red"                => "line 7: A can't hold more than its 5 liters"
   "tank A 5 holds 5 Lot #5"             => `line 7: expected the end of the line, but found "#5"`
   "tank A 5\ntank a 6"                  => "line 8: there's already a tank a"
@@ -183,4 +183,45 @@ test "a comment changes nothing after anything else that may end a line" {
   comment = each(" #", "\t# 5", ` # a "note`)
   commented = lines.lines().map(line => if line.ends_with("White") { line } else { line + comment })
   expect parse(commented.join("\n")) == parse(lines)
+}
+
+test "offers are kept apart from the cellar's own tanks, in the file's order" {
+  cellar = parse(
+    """
+      hire "Big one" 8000 min-fill 20% from 2027-09-06 price 0
+      tank A 5
+      closed 2027-09-06
+      hire H1 5001 from 2027-09-01 until 2027-09-06 price 400  # It comes by truck.
+
+      """
+      + settings
+  )
+  expect cellar.tanks.map(tank => tank.name) == ["A"]
+  expect cellar.offers == [
+    Tank { name: "Big one", capacity: 8000, minimum: 1600, hire: hire(6, none) },
+    Tank { name: "H1", capacity: 5001, minimum: 4751, hire: hire(1, 6, 400) },
+  ]
+}
+
+// The offer is line 8.
+fn mistake_in_offer(rest: Str) -> Text { mistake_in("tank A 5 holds 5 Red\nhire {rest}") }
+
+const outside_dates = "line 8: a hire's dates have to be from start to the day before harvest"
+
+test mistake_in_offer {
+  "H 5 from 2027-09-03 until 2027-09-03 price 0" => "no mistake"
+  "H 5 from 2027-08-31 price 1"                  => outside_dates
+  "H 5 from 2027-09-07 price 1"                  => outside_dates
+  "H 5 from 2027-08-31 until 2027-09-03 price 1" => outside_dates
+  "H 5 from 2027-09-03 until 2027-09-07 price 1" => outside_dates
+  "H 5 from 2027-09-03 until 2027-09-02 price 1" => `line 8: "until" can't be before "from"`
+  "H 5 until 2027-09-03 price 1"                 => `line 8: expected "from", but found "until"`
+  "H 5 dirty from 2027-09-03 price 1"            => `line 8: expected "from", but found "dirty"`
+  "H 5 from 2027-09-03"                          => `line 8: expected "price", but the line ends`
+  "H 5 from 2027-09-03 price -1"                 => `line 8: expected a price from 0 to 1000000000, but found "-1"`
+  "H 0 from 2027-09-03 price 1"                  => `line 8: expected a size in liters from 1 to 1000000000, but found "0"`
+  "a 5 from 2027-09-03 price 1"                  => "line 8: there's already a tank a"
+  "H 5 from 2027-09-03 price 1\ntank h 5"        => "line 8: there's already a tank H"
+  "H 5 from 2027-09-03 price 1\nhire h 6 from 2027-09-03 price 1" => "line 9: there's already an offer h"
+  "H 5 from 2027-09-03 price 1\nrack h loss 0"   => "line 9: H is for hire, so it can't be racked"
 }
