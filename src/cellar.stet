@@ -77,6 +77,8 @@ pub fn Tank.keeps(self, contents: Contents) -> Bool {
 
 pub fn Tank.goes_back(self) -> Bool { @hire is some(hire) and hire.until is not none }
 
+pub fn Tank.price(self) -> Int { @hire?.price else 0 }
+
 pub fn Tank.has_same_dates(self, other: Tank) -> Bool {
   @hire?.from == other.hire?.from and @hire?.until == other.hire?.until
 }
@@ -99,6 +101,18 @@ pub fn Cellar.underfilled(self, contents: [Contents]) -> List<TankId> {
 }
 
 pub fn Cellar.tank_ids(self) -> List<TankId> { List.filled_by(@tanks.size, id => id) }
+
+pub fn Cellar.offer_ids(self) -> List<Size> { List.filled_by(@offers.size, id => id) }
+
+// The tanks arrive empty and washed, and come after those that are there.
+pub fn Cellar.with_tanks(self, added: [Tank]) -> Cellar {
+  Cellar { ..self, tanks: @tanks + added, start: @start + List.filled(added.size, Contents.clean) }
+}
+
+// `taken` has positions in `offers`. The tanks keep the file's order.
+pub fn Cellar.hiring(self, taken: [Size]) -> Cellar {
+  @with_tanks(@offer_ids().filter(id => taken.has(id)).map(id => @offers[id]))
+}
 
 // The liters that can be pumped in.
 pub fn Tank.headroom(self, contents: Contents) -> Int {

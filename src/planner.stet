@@ -41,9 +41,23 @@ pub fn decide(cellar: Cellar, effort: Int) -> Verdict {
   if not reasons.is_empty() { return :impossible(reasons) }
 
   match search_blending_last(cellar, effort) {
-    :found(proposal) => :planned(audited(cellar, with_less_blending(cellar, proposal.days, effort)))
+    :found(proposal) => :planned(finish(cellar, proposal.days, effort))
     :stuck(closest) => look_for_remedy(cellar, closest, effort / 4)
   }
+}
+
+// Only looks for a plan, and not for what blocked one. It's quicker than `decide`.
+pub fn propose(cellar: Cellar, effort: Int) -> List<List<Step>>? {
+  if not blockers.find(cellar, effort / 10).is_empty() { return none }
+  :found(proposal) = search_blending_last(cellar, effort) else return none
+  proposal.days
+}
+
+// Makes a plan of what the search proposed.
+pub fn finish(cellar: Cellar, days: [List<Step>], effort: Int) -> Plan {
+  claim result.is_for(cellar)
+
+  audited(cellar, with_less_blending(cellar, days, effort))
 }
 
 // Blending can't be undone, so it's only tried when the wines can't be kept apart.
@@ -105,7 +119,7 @@ fn look_for_remedy(cellar: Cellar, closest: [Contents], effort: Int) -> Verdict 
       return :not_found(closest, remedy)
     }
 
-    return :planned(audited(cellar, with_less_blending(cellar, days, effort)))
+    return :planned(finish(cellar, days, effort))
   }
 
   :not_found(closest, none)

@@ -118,7 +118,7 @@ pub fn tiny_cellar_with_blends(seed: Int) -> Cellar {
 }
 
 // Tiny tanks for hire, on any of a tiny cellar's three days. Their sizes and prices often tie.
-pub fn tiny_offers(seed: Int, count: Size) -> List<Tank> {
+fn tiny_offers(seed: Int, count: Size) -> List<Tank> {
   var rng = random.stream(seed, 2), offers = List<Tank>()
   for number in 0..count {
     capacity = 3 + rng.below(6)
@@ -136,14 +136,19 @@ pub fn tiny_offers(seed: Int, count: Size) -> List<Tank> {
   offers
 }
 
-// A tiny cellar with up to three tanks of its own, none of them empty, and two hired ones.
-pub fn tiny_cellar_with_hires(seed: Int) -> Cellar {
+// None of its own tanks is empty, and it may have fewer than `most_tanks`.
+pub fn tiny_cellar_with_offers(seed: Int, most_tanks: Size, offers: Size) -> Cellar {
   cellar = tiny_cellar(seed)
-  own = cellar.tank_ids().filter(id => not cellar.start[id].is_empty()).first_items(3)
+  own = cellar.tank_ids().filter(id => not cellar.start[id].is_empty()).first_items(most_tanks)
   Cellar {
     ..cellar,
-    tanks: own.map(id => cellar.tanks[id]) + tiny_offers(seed, 2),
-    start: own.map(id => cellar.start[id]) + [:clean, :clean],
+    tanks: own.map(id => cellar.tanks[id]),
+    start: own.map(id => cellar.start[id]),
     room_needed: cellar.room_needed * (seed % 2) / 2,
+    offers: tiny_offers(seed, offers),
   }
+}
+
+pub fn tiny_cellar_with_hires(seed: Int) -> Cellar {
+  tiny_cellar_with_offers(seed, most_tanks: 3, offers: 2).hiring([0, 1])
 }

@@ -1,0 +1,86 @@
+import ./cellar { Contents, Hire, Liters, Tank }
+import ./model
+import ./samples { cellar_of, hire, merlot, tiny_cellar_with_offers }
+
+const test_effort = 3_000_000
+
+// The wine has to wait in hired tanks while it's racked. Each offer is a size and a price.
+fn offered(offers: [(Liters, Size)]) -> Cellar {
+  Cellar {
+    ..cellar_of([(1000, :on_sediment(merlot, 950, 50))]),
+    washes_per_day: 3,
+    offers: offers.map(((capacity, price)) => {
+      Tank { name: "H", capacity, minimum: capacity, hire: hire(1, 3, price) }
+    }),
+  }
+}
+
+fn taken_of(offers: [(Liters, Size)]) -> List<Size>? {
+  decision = decide(offered(offers), test_effort)
+  if decision.verdict is :planned(_) { decision.taken } else { none }
+}
+
+test "the cheapest set is taken, even if it's more tanks and more work" {
+  expect taken_of([(1000, 10), (500, 5), (450, 4)]) == [1, 2]
+  expect taken_of([(1000, 10), (500, 5), (449, 4)]) == [0]
+  expect taken_of([(500, 5), (450, 4)]) == [0, 1]
+  expect taken_of([(500, 5), (449, 4)]) is none
+}
+
+test "ties go to fewer tanks, and then to the earliest line" {
+  expect taken_of([(500, 5), (500, 5), (1000, 10)]) == [2]
+  expect taken_of([(100, 0), (1000, 0), (1000, 0)]) == [1]
+  expect taken_of([(300, 3), (500, 5), (500, 5), (700, 7)]) == [0, 3]
+  expect taken_of([(500, 5), (300, 3), (700, 7), (500, 5)]) == [0, 3]
+}
+
+// Whether the ticket prefers the first set. The bits of a number say which offers are in its set.
+fn is_better(cellar: Cellar, first: Int, second: Int) -> Bool {
+  var extra_price = 0, extra_tanks = 0, has_earliest: Bool? = none
+  for at, offer in cellar.offers {
+    extra = ((first >> at) & 1) - ((second >> at) & 1)
+    extra_price += extra * (offer.hire?.price else panic("an offer has a price"))
+    extra_tanks += extra
+    if extra != 0 and has_earliest is none { has_earliest = extra > 0 }
+  }
+
+  if extra_price != 0 {
+    extra_price < 0
+  } else if extra_tanks != 0 {
+    extra_tanks < 0
+  } else {
+    has_earliest == true
+  }
+}
+
+fn has_plan_with(cellar: Cellar, set: Int) -> Bool {
+  var tanks = copy cellar.tanks, start = copy cellar.start
+  for at, offer in cellar.offers {
+    if (set >> at) & 1 == 0 { continue }
+    tanks.push(offer)
+    start.push(:clean)
+  }
+
+  model.has_plan(Cellar { ..cellar, tanks, start })
+}
+
+test "in tiny cellars, it takes the set that trying everything prefers" {
+  set_time_limit(120s)
+  var sizes = List<Int>()
+  for seed in 0..400 {
+    cellar = tiny_cellar_with_offers(seed, most_tanks: 2, offers: 3)
+    var best: Int? = none
+    for set in 0..8 {
+      if (best is not some(other) or is_better(cellar, set, other)) and has_plan_with(cellar, set) {
+        best = set
+      }
+    }
+
+    Decision { taken, verdict, .. } = decide(cellar, test_effort)
+    chosen: Int? = if verdict is :planned(_) { taken.sum(at => 1 << at) } else { none }
+    expect (seed, chosen) == (seed, best)
+    if chosen is not none { sizes.push(taken.size) }
+  }
+
+  expect [0, 1, 2].all(size => sizes.count(each => each == size) >= 5)
+}
