@@ -4,6 +4,7 @@ import system
 import ./cellar { Cellar }
 import ./cellar_file
 import ./explain
+import ./hiring
 import ./planner
 import ./report
 
@@ -32,14 +33,16 @@ fn read_cellar_file(file: cli.FileOrDash) -> List<u8> {
 
 spec fn was_read(cellar: Cellar) -> Bool {
   any cellar_file.parse(bytes) returned parsed {
-    parsed == cellar and any read_cellar_file(_) returned contents { contents == bytes }
+    (any taken: List<Size> { parsed.hiring(taken) == cellar })
+      and any read_cellar_file(_) returned contents { contents == bytes }
   }
 }
 
 fn plan_transfers(file: cli.FileOrDash) -> u8 {
   claim read_cellar_file.calls.size <= 1
 
-  // With exit code 0, all that's printed is the report of a plan for the cellar in the file.
+  // With exit code 0, all that's printed is the report of a plan for the cellar in the file, with
+  // some of its offers.
   claim if result == 0 {
     any report.plan(cellar, plan) returned text {
       was_read(cellar) and plan.is_for(cellar) and io.printed() == text.bytes
@@ -50,9 +53,11 @@ fn plan_transfers(file: cli.FileOrDash) -> u8 {
   claim if result == 1 or result == 2 { report.plan never called }
 
   bytes = read_cellar_file(file) catch e { return report_error(:bad_input, "{e}") }
-  cellar = cellar_file.parse(bytes) catch e { return report_error(:bad_input, e.text()) }
+  own = cellar_file.parse(bytes) catch e { return report_error(:bad_input, e.text()) }
 
-  (output, exit) = match planner.decide(cellar, planner.usual_effort(cellar)) {
+  decision = hiring.decide(own, planner.usual_effort(own))
+  cellar = own.hiring(decision.taken)
+  (output, exit) = match decision.verdict {
     :planned(plan) => (report.plan(cellar, plan), Exit.planned)
     :impossible(reasons) => (explain.impossible(cellar, reasons), Exit.blocked)
     :not_found(closest, remedy) => (explain.not_found(cellar, closest, remedy), Exit.blocked)

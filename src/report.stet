@@ -42,7 +42,19 @@ pub fn plan(cellar: Cellar, plan: Plan) -> Text {
   if sections.is_empty() { sections.push("There's no work to do.\n") }
   sections.push(final_map(cellar, plan.end))
   sections.push(walk.wine_accounts(plan.end))
+  if not cellar.offers.is_empty() { sections.insert(0, hires(cellar)) }
   sections.join("\n")
+}
+
+fn hires(cellar: Cellar) -> Text {
+  lines = cellar.tanks.filter_map(tank => {
+    hire = try tank.hire
+    end = if hire.until is some(until) { "until {until}" } else { "through the harvest" }
+    "Hire {tank.name}, {liters(tank.capacity)}, from {hire.from} {end}, for {hire.price.with_commas()}.\n"
+  })
+
+  if lines.is_empty() { return "No tank needs to be hired.\n" }
+  lines.join("") + "The hire comes to {cellar.tanks.sum(tank => tank.price()).with_commas()}.\n"
 }
 
 fn Walk.work_order(edit self, date: time.Date, day: [Step]) -> Text {
@@ -112,7 +124,9 @@ fn Walk.record_blending(edit self, part: WineId, mix: WineId, amount: Int) {
 
 fn final_map(cellar: Cellar, contents: [Contents]) -> Text {
   var rows: List<List<Text>> = [["Tank", "Size", "Level", "", "Fill", "Contents"]]
-  for id, tank in cellar.tanks { rows.push(map_row(cellar, tank, contents[id])) }
+  for id, tank in cellar.tanks {
+    if not tank.goes_back() { rows.push(map_row(cellar, tank, contents[id])) }
+  }
 
   room = audit.harvest_room(cellar, contents)
   "The cellar on harvest day, {day_name(cellar.harvest_day)}\n"
