@@ -56,6 +56,9 @@ None.
   the set with the earliest line that the other lacks.
 - With more than six offers, the set needn't be the cheapest, but no plan was found with one of its
   tanks left out.
+- A tank that no order names and the harvest doesn't need is never hired. If the search only came
+  upon the plan because that tank was offered, the plan is still printed, even if it then hires
+  nothing and the file would give none without its offers.
 - If an offer has a tank's name, the mistake is in the offer's line, whichever comes first. Racking an
   offer is a mistake in the `rack` line. A file still needs a tank of my own.
 - When there's no plan, the reasons and the advice allow for every offer. Extra days come at the end,

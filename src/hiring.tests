@@ -1,6 +1,6 @@
 import ./cellar { Contents, Hire, Liters, Tank }
 import ./model
-import ./samples { cellar_of, hire, merlot, tiny_cellar_with_offers }
+import ./samples { cellar_of, hire, merlot, pump, tiny_cellar_with_offers }
 
 const test_effort = 3_000_000
 
@@ -83,4 +83,40 @@ test "in tiny cellars, it takes the set that trying everything prefers" {
   }
 
   expect [0, 1, 2].all(size => sizes.count(each => each == size) >= 5)
+}
+
+test "six offers are all compared" {
+  expect taken_of([(1000, 7), (150, 1), (200, 1), (250, 1), (170, 1), (180, 1)]) == [1, 2, 3, 4, 5]
+  expect taken_of([(1000, 7), (500, 4), (500, 4), (100, 0), (100, 0), (100, 0)]) == [0]
+}
+
+test "with more than six offers, there's no plan with one of the tanks left out" {
+  set_time_limit(120s)
+  var sizes = List<Int>()
+  for seed in 0..200 {
+    cellar = tiny_cellar_with_offers(seed, most_tanks: 2, offers: 7 + seed % 3)
+    Decision { taken, verdict, .. } = decide(cellar, test_effort)
+    if verdict is not :planned(_) { continue }
+    sizes.push(taken.size)
+    set = taken.sum(at => 1 << at)
+    for at in taken {
+      expect (seed, has_plan_with(cellar, set - (1 << at))) == (seed, false)
+    }
+  }
+
+  expect [0, 1, 2].all(size => sizes.count(each => each == size) >= 5)
+}
+
+test "a tank that the plan has no use for isn't hired" {
+  var cellar = offered([(100, 1), (1000, 1), (300, 5), (200, 2)])
+  for offer in [2, 3] {
+    cellar.offers[offer].hire = hire(1, none, cellar.offers[offer].price())
+  }
+
+  cellar.room_needed = 200
+  all = cellar.offer_ids()
+  plan = audit.check(cellar.hiring(all), [
+    [pump(0, 2, 950), :drain(0), :wash(0), pump(2, 0, 950), :wash(2)],
+  ])
+  expect without_idle_tanks(cellar, Choice { taken: all, plan }).taken == [1, 3]
 }
