@@ -48,7 +48,8 @@ type Lane =
   | settled      // Every tank could be left overnight.
   | job_begun    // One move has been made since the cellar was settled.
   | job_continued
-  | on_loan  // It would be settled, but there's wine in a hired tank that has to go back.
+  | loan_begun  // These two would be settled, but a hired tank that goes back has wine in it.
+  | loan_continued
 
 data Node {
   contents: List<Contents>,
@@ -180,12 +181,13 @@ fn Search.step_cost(self) -> Int { @tank_cost.ceil_div(10) }
 
 fn next_lane(lane: Lane, progress: Progress) -> Lane {
   if progress.underfilled_tanks == 0 {
-    return if progress.loaned_tanks == 0 { :settled } else { :on_loan }
+    if progress.loaned_tanks == 0 { return :settled }
+    return if lane is :settled { :loan_begun } else { :loan_continued }
   }
 
   match lane {
     :first_night => :first_night
-    :settled | :on_loan => :job_begun
+    :settled | :loan_begun | :loan_continued => :job_begun
     :job_begun | :job_continued => :job_continued
   }
 }
@@ -256,7 +258,7 @@ fn Search.judge(
 // A tank with a low minimum can be emptied over several days. It gives no room until the last of
 // them, so they have to be judged as one move. Racking needs no such help, since each liter counts.
 fn Search.may_take_days(self, node: Node, move: [Step]) -> Bool {
-  node.lane is :settled | :on_loan and move.all(step => {
+  node.lane is :settled | :loan_begun | :loan_continued and move.all(step => {
     :pump(pump) = step else return true
     @cellar.tanks[pump.source].minimum <= @cellar.liters_per_day
       and not node.contents[pump.source].needs_racking()
@@ -335,7 +337,7 @@ fn Search.make_node(edit self, parent: Node, candidate: Candidate) -> Node? {
 
   make_move(@cellar, edit node.contents, candidate.move)
   node.queue_washes(@cellar, timetable)
-  if node.lane is :settled | :on_loan {
+  if node.lane is :settled | :loan_begun | :loan_continued {
     node.timetable = timetable
     node.jobs.push(Frozen.of(replace(edit node.open_job, [])))
   }

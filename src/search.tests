@@ -197,3 +197,26 @@ test "hired tanks of one size aren't interchangeable if their dates differ" {
   cellar.tanks[3].hire = hire(3, 3)
   expect plan(cellar)?.map(day => liters_pumped(day)) == [1900, 0, 1900]
 }
+
+// Each wine can go into the hired tank on one day, and back on the next.
+test "many wines take turns in one hired tank, which has to go back" {
+  set_time_limit(120s)
+  for seed in 0..60 {
+    var rng = random.new(seed), cellar = Cellar { ..cellar_of([]), blends: [] }
+    for id in 0..45 {
+      size = rng.between(1000, 20_000)
+      (wine, liters) = (rng.below(20), size - size / 50)
+      cellar.add_tank(
+        size,
+        95,
+        if id < 14 { :on_sediment(wine, liters, size / 60) } else { :filled(wine, liters) },
+      )
+    }
+
+    cellar.liters_per_day = cellar.tanks[..14].map(tank => tank.capacity).max() else 0
+    cellar.workdays = samples.september(1).through(samples.september(30))
+    cellar.add_tank(cellar.liters_per_day, 0, :clean)
+    cellar.tanks[45].hire = hire(2, 29)
+    expect (seed, plan(cellar, effort: 1_000_000) is not none) == (seed, true)
+  }
+}
