@@ -35,7 +35,7 @@ pub fn find(cellar: Cellar, effort: Int) -> List<Blocker> {
 }
 
 // Largest first, since those have the fewest combinations to choose from.
-fn lots_of(cellar: Cellar) -> List<Lot> {
+pub fn lots_of(cellar: Cellar) -> List<Lot> {
   claim are_lots_of(cellar, result)
 
   var lot_of = List.filled_by(cellar.wines.size, wine => wine)
