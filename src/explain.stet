@@ -1,16 +1,25 @@
 // Says what blocked the plan, and is clear about whether it's certain that there's none.
-import ./audit
 import ./blockers { Blocker, Lot }
-import ./cellar { Cellar, Contents }
+import ./cellar { Cellar, Contents, Liters }
+import ./extra_tank
+import ./hiring
 import ./planner { Remedy }
 import ./report { liters }
 
 fn bullets(lines: [Text]) -> Text { lines.map(line => "  - {line}\n").join("") }
 
-pub fn impossible(cellar: Cellar, reasons: [Blocker]) -> Text {
-  proved require not audit.has_plan(cellar)
+pub fn impossible(cellar: Cellar, reasons: [Blocker], tank: Liters?) -> Text {
+  proved require not hiring.has_plan_with_offers(cellar)
+  proved require if tank is some(size) { extra_tank.is_enough(cellar, size) }
 
-  "No plan is possible.\n" + bullets(reasons.map(reason => blocker(cellar, reason)))
+  with_all = cellar.hiring(cellar.offer_ids())
+  "No plan is possible.\n"
+    + bullets(reasons.map(reason => blocker(with_all, reason)))
+    + if tank is some(size) { "{one_more_tank(size)}\n" } else { "" }
+}
+
+fn one_more_tank(size: Liters) -> Text {
+  "There is a plan with one more tank of {liters(size)} that has no minimum fill."
 }
 
 fn blocker(cellar: Cellar, reason: Blocker) -> Text {
@@ -49,20 +58,27 @@ fn no_combination(cellar: Cellar, lot: Lot, nearest: [Int]) -> Text {
   "No combination of tanks holds the {liters(lot.liters)} of {names} at their minimum fill.{hint}"
 }
 
-pub fn not_found(cellar: Cellar, closest: [Contents], remedy: Remedy?) -> Text {
-  proved require if remedy is some(change) { audit.has_plan(change.applied_to(cellar)) }
+pub fn not_found(
+  cellar: Cellar,
+  closest: [Contents],
+  remedy: Remedy?,
+  tank: Liters? = none,
+) -> Text {
+  proved require if remedy is some(change) { hiring.is_cure(cellar, change) }
+  proved require if tank is some(size) { extra_tank.is_enough(cellar, size) }
 
   advice = match remedy {
     some(:more_days(count)) =>
       "There is a plan with {workdays(count)}, in place of {cellar.workdays.size}."
     some(:higher_limits(amount, washes)) =>
       "There is a plan with {liters(amount)} and {washes.with_noun("wash", "washes")} a day."
+    none if tank is some(size) => one_more_tank(size)
     none =>
       "None was found with more days or higher limits. Another empty tank or a blend may help."
   }
 
   "No plan was found, though one may exist. In the closest attempt:\n"
-    + bullets(unmet_needs(cellar, closest))
+    + bullets(unmet_needs(cellar.hiring(cellar.offer_ids()), closest))
     + "{advice}\n"
 }
 

@@ -1,45 +1,74 @@
 // Decides which offers to take. A set of offers is a list of positions in Cellar.offers.
 import parallel
 import ./audit { Plan }
-import ./cellar { Cellar, TankId }
-import ./planner { Verdict }
+import ./blockers { Blocker }
+import ./cellar { Cellar, Contents, Liters, TankId }
+import ./extra_tank
+import ./planner { Remedy }
 import ./steps { Pump, Step }
 
-// The verdict is for the cellar with the offers that are `taken`. Without a plan, that's all of
-// them.
-pub data Decision { taken: List<Size>, verdict: Verdict }
+// The reasons and the closest attempt are for the cellar with all of its offers. `extra_tank` is
+// the size of one more tank that would give a plan.
+pub type Decision =
+  | planned(taken: List<Size>, plan: Plan)
+  | impossible(reasons: List<Blocker>, extra_tank: Liters?)
+  | not_found(closest: List<Contents>, remedy: Remedy?, extra_tank: Liters?)
 
 data Choice { taken: List<Size>, plan: Plan }
 
 // With more offers than this, there are too many sets to try them all.
 const most_to_compare = 6
 
+pub spec fn has_plan_with_offers(cellar: Cellar) -> Bool {
+  any taken: List<Size> { audit.has_plan(cellar.hiring(taken)) }
+}
+
+pub spec fn is_cure(cellar: Cellar, remedy: Remedy) -> Bool {
+  any taken: List<Size> { audit.has_plan(remedy.applied_to(cellar.hiring(taken))) }
+}
+
 pub fn decide(cellar: Cellar, effort: Int) -> Decision {
-  claim if result.verdict is :planned(plan) { plan.is_for(cellar.hiring(result.taken)) }
+  claim if result is :planned(taken, plan) { plan.is_for(cellar.hiring(taken)) }
+  claim if result is :impossible(reasons, _) {
+    not has_plan_with_offers(cellar) and not reasons.is_empty()
+  }
+
+  claim if result is :not_found(_, some(remedy), _) { is_cure(cellar, remedy) }
+  claim if result is :impossible(_, some(size)) | :not_found(_, _, some(size)) {
+    extra_tank.is_enough(cellar, size)
+  }
 
   alone = planner.decide(cellar, effort)
-  if alone is :planned(_) or cellar.offers.is_empty() {
-    return Decision { taken: [], verdict: alone }
-  }
+  if alone is :planned(plan) { return :planned([], plan) }
 
   all = cellar.offer_ids()
-  with_all = planner.decide(cellar.hiring(all), effort)
-  if with_all is :impossible(_) { return Decision { taken: all, verdict: with_all } }
+  with_all = if all.is_empty() { copy alone } else { planner.decide(cellar.hiring(all), effort) }
+  match with_all {
+    :planned(plan) => {
+      whole = without_idle_tanks(cellar, Choice { taken: all, plan })
+      choice = best_choice(cellar, whole, effort) else whole
+      :planned(choice.taken, choice.plan)
+    }
+    :impossible(reasons) => :impossible(reasons, extra_tank.find(cellar, effort))
+    :not_found(closest, remedy) => {
+      if best_choice(cellar, none, effort) is some(choice) {
+        return :planned(choice.taken, choice.plan)
+      }
 
-  whole: Choice? = if with_all is :planned(plan) {
-    without_idle_tanks(cellar, Choice { taken: all, plan })
-  } else {
-    none
+      if remedy is not none { return :not_found(closest, remedy, none) }
+      if alone is :not_found(_, some(other)) { return :not_found(closest, other, none) }
+      :not_found(closest, none, extra_tank.find(cellar, effort))
+    }
   }
+}
 
-  best = if all.size <= most_to_compare {
-    cheapest(cellar, effort) else whole
+// `whole` is what the search found when it was given every offer.
+fn best_choice(cellar: Cellar, whole: Choice?, effort: Int) -> Choice? {
+  if cellar.offers.size <= most_to_compare {
+    cheapest(cellar, effort)
   } else {
     lean(cellar, whole, effort)
   }
-
-  choice = best else return Decision { taken: all, verdict: with_all }
-  Decision { taken: choice.taken, verdict: :planned(choice.plan) }
 }
 
 // Tries each set but the empty one and the whole. The search may miss a plan with many tanks and

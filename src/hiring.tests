@@ -16,8 +16,7 @@ fn offered(offers: [(Liters, Size)]) -> Cellar {
 }
 
 fn taken_of(offers: [(Liters, Size)]) -> List<Size>? {
-  decision = decide(offered(offers), test_effort)
-  if decision.verdict is :planned(_) { decision.taken } else { none }
+  if decide(offered(offers), test_effort) is :planned(taken, _) { taken } else { none }
 }
 
 test "the cheapest set is taken, even if it's more tanks and more work" {
@@ -76,10 +75,12 @@ test "in tiny cellars, it takes the set that trying everything prefers" {
       }
     }
 
-    Decision { taken, verdict, .. } = decide(cellar, test_effort)
-    chosen: Int? = if verdict is :planned(_) { taken.sum(at => 1 << at) } else { none }
-    expect (seed, chosen) == (seed, best)
-    if chosen is not none { sizes.push(taken.size) }
+    if decide(cellar, test_effort) is :planned(taken, _) {
+      expect (seed, best) == (seed, some(taken.sum(at => 1 << at)))
+      sizes.push(taken.size)
+    } else {
+      expect (seed, best) == (seed, none)
+    }
   }
 
   expect [0, 1, 2].all(size => sizes.count(each => each == size) >= 5)
@@ -95,8 +96,7 @@ test "with more than six offers, there's no plan with one of the tanks left out"
   var sizes = List<Int>()
   for seed in 0..200 {
     cellar = tiny_cellar_with_offers(seed, most_tanks: 2, offers: 7 + seed % 3)
-    Decision { taken, verdict, .. } = decide(cellar, test_effort)
-    if verdict is not :planned(_) { continue }
+    :planned(taken, _) = decide(cellar, test_effort) else continue
     sizes.push(taken.size)
     set = taken.sum(at => 1 << at)
     for at in taken {

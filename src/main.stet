@@ -53,14 +53,13 @@ fn plan_transfers(file: cli.FileOrDash) -> u8 {
   claim if result == 1 or result == 2 { report.plan never called }
 
   bytes = read_cellar_file(file) catch e { return report_error(:bad_input, "{e}") }
-  own = cellar_file.parse(bytes) catch e { return report_error(:bad_input, e.text()) }
+  cellar = cellar_file.parse(bytes) catch e { return report_error(:bad_input, e.text()) }
 
-  decision = hiring.decide(own, planner.usual_effort(own))
-  cellar = own.hiring(decision.taken)
-  (output, exit) = match decision.verdict {
-    :planned(plan) => (report.plan(cellar, plan), Exit.planned)
-    :impossible(reasons) => (explain.impossible(cellar, reasons), Exit.blocked)
-    :not_found(closest, remedy) => (explain.not_found(cellar, closest, remedy), Exit.blocked)
+  (output, exit) = match hiring.decide(cellar, planner.usual_effort(cellar)) {
+    :planned(taken, plan) => (report.plan(cellar.hiring(taken), plan), Exit.planned)
+    :impossible(reasons, tank) => (explain.impossible(cellar, reasons, tank), Exit.blocked)
+    :not_found(closest, remedy, tank) =>
+      (explain.not_found(cellar, closest, remedy, tank), Exit.blocked)
   }
 
   io.write_stdout(output) catch e {

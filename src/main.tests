@@ -151,6 +151,16 @@ test "a search that fails says how close it came, and what would help" with scen
     expect run_on("room 0\ntank A 600 holds 500 Red\ntank B 550 holds 540 White") == blocked([
       gave_up,
       "  - A has 500 L of Red on the first night, and its minimum is 540 L.",
+      "There is a plan with one more tank of 500 L that has no minimum fill.",
+    ])
+
+    // Each wine needs another tank for the first night, and the offers come too late for that.
+    halves = "room 0\ntank A 1000 holds 500 Red\ntank B 1000 holds 300 White\n"
+    late = "hire C 500 from 2027-09-02 price 1\nhire D 300 from 2027-09-02 price 1"
+    expect run_on(halves + late) == blocked([
+      gave_up,
+      "  - A has 500 L of Red on the first night, and its minimum is 900 L.",
+      "  - B has 300 L of White on the first night, and its minimum is 900 L.",
       "None was found with more days or higher limits. Another empty tank or a blend may help.",
     ])
     expect run_on("room 3000 min-tank 3000\ntank A 3000 holds 2900 Red\ntank B 2900").stdout
@@ -486,5 +496,47 @@ test "a mistake in an offer exits with 2" with scenarios {
   with_tool(() => {
     expect run_until("2027-09-07", one_to_rack + "hire {offer} price 400")
       == CommandResult { exit_code: 2, stderr: "transfers: line 10: {message}\n" }
+  })
+}
+
+test "one more tank is advised, after the reasons" with scenarios {
+  with_tool(() => {
+    lines = "washes 2\nroom 0\ntank A 10000 holds 5240 Merlot\ntank B 5000\n"
+    expect run_until("2027-09-07", lines) == blocked([
+      "No plan is possible.",
+      "  - No combination of tanks holds the 5,240 L of Merlot at their minimum fill. It would take 5,000 L or 9,500 L.",
+      "There is a plan with one more tank of 300 L that has no minimum fill.",
+    ])
+    expect run_until("2027-09-07", lines + "tank C 300 min-fill 0%").exit_code == 0
+    expect run_until("2027-09-07", lines + "tank C 200 min-fill 0%").exit_code == 1
+  })
+}
+
+test "the reasons and the advice allow for every offer" with scenarios {
+  with_tool(() => {
+    small = "hire H 3000 from 2027-09-03 until 2027-09-04 price 5\n"
+    expect run_until("2027-09-07", one_to_rack + small) == blocked([
+      "No plan is possible.",
+      "  - A has to be racked, but the other tanks can't hold all the wines meanwhile.",
+      "There is a plan with one more tank of 1,900 L that has no minimum fill.",
+    ])
+
+    // It comes on the Sunday, which is the last day before the harvest.
+    expect run_until("2027-09-06", one_to_rack + "hire H 5000 from 2027-09-05 price 5") == blocked([
+      gave_up,
+      "  - A still has 5,000 L of Merlot on its sediment.",
+      "There is a plan with 4 working days, in place of 3.",
+    ])
+
+    // This one goes back the same day, so more days wouldn't help.
+    expect run_until(
+      "2027-09-06",
+      one_to_rack + "hire H 5000 from 2027-09-05 until 2027-09-05 price 5",
+    )
+      == blocked([
+        gave_up,
+        "  - A still has 5,000 L of Merlot on its sediment.",
+        "There is a plan with one more tank of 4,900 L that has no minimum fill.",
+      ])
   })
 }
