@@ -7,6 +7,9 @@ import ./planner
 
 const size_step = 100
 
+// A thorough search is the one that the file would get with the tank in it.
+type Care = quick | thorough
+
 // Whether there's a plan with a tank of this size that has no minimum fill, and some of the offers.
 pub spec fn is_enough(cellar: Cellar, size: Liters) -> Bool {
   any taken: List<Size> { audit.has_plan(added_to(cellar, size).hiring(taken)) }
@@ -20,14 +23,35 @@ fn added_to(cellar: Cellar, size: Liters) -> Cellar {
 pub fn find(cellar: Cellar, effort: Int) -> Liters? {
   claim if result is some(size) { is_enough(cellar, size) and size > 0 and size % 100 == 0 }
 
-  var too_small: Liters = 0, enough = largest_useful(cellar)
-  if not gives_plan(cellar, enough, effort) { return none }
-  while enough - too_small > size_step {
-    size = (too_small + enough) / (2 * size_step) * size_step
-    if gives_plan(cellar, size, effort) { enough = size } else { too_small = size }
+  largest = largest_useful(cellar)
+  if not gives_plan(cellar, largest, :thorough, effort) { return none }
+
+  // A search that fails takes all the effort that it's given, so quick ones get near the size
+  // first.
+  var enough = narrow_down(cellar, 0, largest, :quick, effort), stride = size_step
+  while stride < enough and gives_plan(cellar, enough - stride, :thorough, effort) {
+    enough -= stride
+    stride *= 2
   }
 
-  enough
+  narrow_down(cellar, max(enough - stride, 0), enough, :thorough, effort)
+}
+
+// Returns a size that gives a plan, where one step less didn't.
+fn narrow_down(
+  cellar: Cellar,
+  too_small: Liters,
+  enough: Liters,
+  care: Care,
+  effort: Int,
+) -> Liters {
+  var low = too_small, high = enough
+  while high - low > size_step {
+    size = (low + high) / (2 * size_step) * size_step
+    if gives_plan(cellar, size, care, effort) { high = size } else { low = size }
+  }
+
+  high
 }
 
 // A tank holds one lot at a time, or is room for the harvest.
@@ -37,13 +61,20 @@ fn largest_useful(cellar: Cellar) -> Liters {
   Liters(min(max(max(lot, room), 1), max_liters).round_up(size_step))
 }
 
-// The search is the one that the file would get with the tank in it, with none or all of its
-// offers.
-fn gives_plan(cellar: Cellar, size: Liters, effort: Int) -> Bool {
+// It tries none of the offers, and all of them.
+fn gives_plan(cellar: Cellar, size: Liters, care: Care, effort: Int) -> Bool {
   claim if result { is_enough(cellar, size) }
 
   var sets: List<List<Size>> = [[]]
   sets.push_unique(cellar.offer_ids())
-  verdicts = parallel.map(sets, set => planner.decide(added_to(cellar, size).hiring(set), effort))
-  verdicts.any(verdict => verdict is :planned(_))
+  parallel.map(sets, set => is_planned(added_to(cellar, size).hiring(set), care, effort)).has(true)
+}
+
+fn is_planned(cellar: Cellar, care: Care, effort: Int) -> Bool {
+  claim if result { audit.has_plan(cellar) }
+
+  match care {
+    :quick => planner.propose(cellar, effort / 8) is not none
+    :thorough => planner.decide(cellar, effort) is :planned(_)
+  }
 }

@@ -48,8 +48,11 @@ pub fn decide(cellar: Cellar, effort: Int) -> Verdict {
 
 // Only looks for a plan, and not for what blocked one. It's quicker than `decide`.
 pub fn propose(cellar: Cellar, effort: Int) -> List<List<Step>>? {
+  claim if result is not none { audit.has_plan(cellar) }
+
   if not blockers.find(cellar, effort / 10).is_empty() { return none }
   :found(proposal) = search_blending_last(cellar, effort) else return none
+  _ = audited(cellar, proposal.days)
   proposal.days
 }
 
