@@ -101,6 +101,10 @@ pub spec fn has_plan(cellar: Cellar) -> Bool {
   any days: List<List<Step>> { keeps_rules(cellar, days) }
 }
 
+pub spec fn has_plan_with_offers(own: Cellar) -> Bool {
+  any hired: Cellar { hired.is_hired_from(own) and has_plan(hired) }
+}
+
 // Any Plan has passed the audit for some cellar. This says that it's right for this one.
 pub spec fn Plan.is_for(self, cellar: Cellar) -> Bool {
   work = @days.map(day => day.steps)
@@ -167,7 +171,7 @@ pub fn harvest_room(cellar: Cellar, tanks: [Contents]) -> Int {
   room
 }
 
-spec fn washed_room(cellar: Cellar, tanks: [Contents], count: Int) -> Int {
+pub spec fn washed_room(cellar: Cellar, tanks: [Contents], count: Int) -> Int {
   range_list(0, count).sum(id => {
     capacity = Int(cellar.tanks[id].capacity)
     stays = cellar.tanks[id].hire is not some(Hire { until: some(_), .. })

@@ -138,7 +138,7 @@ fn layout_blockers(cellar: Cellar, lots: [Lot], effort: Int) -> List<Blocker> {
   proof what_a_layout_shows(cellar, lots, ids)
   capacity = ids.sum(id => Int(cellar.tanks[id].capacity))
   air = capacity - lots.sum(lot => lot.liters)
-  most = min(air, ids.sum(id => Int(cellar.room_in(cellar.tanks[id]))))
+  most = min(air, ids.sum(id => Int(cellar.room_if_kept(cellar.tanks[id]))))
   if most < cellar.room_needed { found.push(:too_little_space(most)) }
 
   stock = Stock(cellar.tanks, ids)
@@ -203,7 +203,7 @@ fn finds_layout(cellar: Cellar, lots: [Lot], free: [TankId], edit effort: Int) -
   proof what_a_layout_shows(cellar, lots, free)
   effort -= 10 * free.size
   air = free.sum(id => Int(cellar.tanks[id].capacity)) - lots.sum(lot => lot.liters)
-  room = free.sum(id => Int(cellar.room_in(cellar.tanks[id])))
+  room = free.sum(id => Int(cellar.room_if_kept(cellar.tanks[id])))
   if min(air, room) < cellar.room_needed { return false }
   lot = lots.first() else return true
 

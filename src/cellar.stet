@@ -92,7 +92,11 @@ pub fn Blend.allows(self, wine: WineId) -> Bool { wine == @wine or @parts.has(wi
 
 // The room that this tank gives the harvest, once it's empty and washed.
 pub fn Cellar.room_in(self, tank: Tank) -> Liters {
-  if tank.capacity >= @smallest_harvest_tank and not tank.goes_back() { tank.capacity } else { 0 }
+  if tank.goes_back() { 0 } else { @room_if_kept(tank) }
+}
+
+pub fn Cellar.room_if_kept(self, tank: Tank) -> Liters {
+  if tank.capacity >= @smallest_harvest_tank { tank.capacity } else { 0 }
 }
 
 // The tanks that can't be left overnight, if they hold these contents.
@@ -104,14 +108,42 @@ pub fn Cellar.tank_ids(self) -> List<TankId> { List.filled_by(@tanks.size, id =>
 
 pub fn Cellar.offer_ids(self) -> List<Size> { List.filled_by(@offers.size, id => id) }
 
-// The tanks arrive empty and washed, and come after those that are there.
+// Whether this is `base` with more tanks, which are empty and washed, and come after its own.
+pub spec fn Cellar.extends(self, base: Cellar, added: [Tank]) -> Bool {
+  @tanks == base.tanks + added
+    and @start == base.start + added.map(_ => Contents.clean)
+    and Cellar { ..self, tanks: base.tanks, start: base.start } == base
+}
+
+pub spec fn Cellar.offers_among(self, taken: [Size]) -> [Tank] {
+  range_list(0, @offers.size).filter(id => taken.any(each => each == id)).map(id => @offers[id])
+}
+
+// Whether this is the `own` cellar with some of its offers, each at most once.
+pub spec fn Cellar.is_hired_from(self, own: Cellar) -> Bool {
+  any taken: List<Size> { @extends(own, own.offers_among(taken)) }
+}
+
 pub fn Cellar.with_tanks(self, added: [Tank]) -> Cellar {
+  claim result.extends(self, added)
+
   Cellar { ..self, tanks: @tanks + added, start: @start + List.filled(added.size, Contents.clean) }
 }
 
 // `taken` has positions in `offers`. The tanks keep the file's order.
 pub fn Cellar.hiring(self, taken: [Size]) -> Cellar {
-  @with_tanks(@offer_ids().filter(id => taken.has(id)).map(id => @offers[id]))
+  claim result.extends(self, @offers_among(taken))
+  claim result.is_hired_from(self)
+
+  var added = List<Tank>()
+  for at, offer in @offers {
+    invariant added
+      == range_list(0, at).filter(id => taken.any(each => each == id)).map(id => @offers[id])
+
+    if taken.has(at) { added.push(offer) }
+  }
+
+  @with_tanks(added)
 }
 
 // The liters that can be pumped in.

@@ -1,15 +1,15 @@
 // Says what blocked the plan, and is clear about whether it's certain that there's none.
+import ./audit
 import ./blockers { Blocker, Lot }
 import ./cellar { Cellar, Contents, Liters }
 import ./extra_tank
-import ./hiring
 import ./planner { Remedy }
 import ./report { liters }
 
 fn bullets(lines: [Text]) -> Text { lines.map(line => "  - {line}\n").join("") }
 
 pub fn impossible(cellar: Cellar, reasons: [Blocker], tank: Liters?) -> Text {
-  proved require not hiring.has_plan_with_offers(cellar)
+  proved require not audit.has_plan_with_offers(cellar)
   proved require if tank is some(size) { extra_tank.is_enough(cellar, size) }
 
   with_all = cellar.hiring(cellar.offer_ids())
@@ -64,7 +64,12 @@ pub fn not_found(
   remedy: Remedy?,
   tank: Liters? = none,
 ) -> Text {
-  proved require if remedy is some(change) { hiring.is_cure(cellar, change) }
+  proved require if remedy is some(change) {
+    any hired: Cellar {
+      hired.is_hired_from(cellar) and audit.has_plan(change.applied_to(hired))
+    }
+  }
+
   proved require if tank is some(size) { extra_tank.is_enough(cellar, size) }
 
   advice = match remedy {

@@ -12,11 +12,10 @@ type Care = quick | thorough
 
 // Whether there's a plan with a tank of this size that has no minimum fill, and some of the offers.
 pub spec fn is_enough(cellar: Cellar, size: Liters) -> Bool {
-  any taken: List<Size> { audit.has_plan(added_to(cellar, size).hiring(taken)) }
-}
-
-fn added_to(cellar: Cellar, size: Liters) -> Cellar {
-  cellar.with_tanks([Tank { name: "extra", capacity: size, minimum: 0 }])
+  any larger: Cellar {
+    larger.extends(cellar, [Tank { name: "extra", capacity: size, minimum: 0 }])
+      and audit.has_plan_with_offers(larger)
+  }
 }
 
 // No plan was found with one step less, where 0 L is the cellar as it is.
@@ -45,8 +44,17 @@ fn narrow_down(
   care: Care,
   effort: Int,
 ) -> Liters {
+  claim if is_enough(cellar, enough) { is_enough(cellar, result) }
+  claim if too_small % 100 == 0 and enough % 100 == 0 and too_small < enough {
+    result % 100 == 0 and result > too_small
+  }
+
   var low = too_small, high = enough
   while high - low > size_step {
+    invariant if too_small % 100 == 0 and enough % 100 == 0 and too_small < enough {
+      too_small <= low < high and low % 100 == 0 and high % 100 == 0
+    }
+
     size = (low + high) / (2 * size_step) * size_step
     if gives_plan(cellar, size, care, effort) { high = size } else { low = size }
   }
@@ -65,16 +73,18 @@ fn largest_useful(cellar: Cellar) -> Liters {
 fn gives_plan(cellar: Cellar, size: Liters, care: Care, effort: Int) -> Bool {
   claim if result { is_enough(cellar, size) }
 
+  larger = cellar.with_tanks([Tank { name: "extra", capacity: size, minimum: 0 }])
   var sets: List<List<Size>> = [[]]
   sets.push_unique(cellar.offer_ids())
-  parallel.map(sets, set => is_planned(added_to(cellar, size).hiring(set), care, effort)).has(true)
+  parallel.map(sets, set => is_planned(larger, set, care, effort)).has(true)
 }
 
-fn is_planned(cellar: Cellar, care: Care, effort: Int) -> Bool {
-  claim if result { audit.has_plan(cellar) }
+fn is_planned(cellar: Cellar, taken: [Size], care: Care, effort: Int) -> Bool {
+  claim if result { audit.has_plan_with_offers(cellar) }
 
+  hired = cellar.hiring(taken)
   match care {
-    :quick => planner.propose(cellar, effort / 8) is not none
-    :thorough => planner.decide(cellar, effort) is :planned(_)
+    :quick => planner.propose(hired, effort / 8) is not none
+    :thorough => planner.decide(hired, effort) is :planned(_)
   }
 }

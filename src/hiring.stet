@@ -5,56 +5,60 @@ import ./blockers { Blocker }
 import ./cellar { Cellar, Contents, Liters, TankId }
 import ./extra_tank
 import ./planner { Remedy }
+import ./proofs/more_tanks
 import ./steps { Pump, Step }
+
+// `cellar` has the offers that are taken among its tanks.
+pub data Choice { taken: List<Size>, cellar: Cellar, plan: Plan }
+
+pub spec fn Choice.is_for(self, own: Cellar) -> Bool {
+  @cellar.is_hired_from(own) and @plan.is_for(@cellar)
+}
 
 // The reasons and the closest attempt are for the cellar with all of its offers. `extra_tank` is
 // the size of one more tank that would give a plan.
 pub type Decision =
-  | planned(taken: List<Size>, plan: Plan)
+  | planned(Choice)
   | impossible(reasons: List<Blocker>, extra_tank: Liters?)
   | not_found(closest: List<Contents>, remedy: Remedy?, extra_tank: Liters?)
-
-data Choice { taken: List<Size>, plan: Plan }
 
 // With more offers than this, there are too many sets to try them all.
 const most_to_compare = 6
 
-pub spec fn has_plan_with_offers(cellar: Cellar) -> Bool {
-  any taken: List<Size> { audit.has_plan(cellar.hiring(taken)) }
-}
-
-pub spec fn is_cure(cellar: Cellar, remedy: Remedy) -> Bool {
-  any taken: List<Size> { audit.has_plan(remedy.applied_to(cellar.hiring(taken))) }
-}
-
 pub fn decide(cellar: Cellar, effort: Int) -> Decision {
-  claim if result is :planned(taken, plan) { plan.is_for(cellar.hiring(taken)) }
+  claim if result is :planned(choice) { choice.is_for(cellar) }
   claim if result is :impossible(reasons, _) {
-    not has_plan_with_offers(cellar) and not reasons.is_empty()
+    not audit.has_plan_with_offers(cellar) and not reasons.is_empty()
   }
 
-  claim if result is :not_found(_, some(remedy), _) { is_cure(cellar, remedy) }
+  claim if result is :not_found(_, some(remedy), _) {
+    any hired: Cellar {
+      hired.is_hired_from(cellar) and audit.has_plan(remedy.applied_to(hired))
+    }
+  }
+
   claim if result is :impossible(_, some(size)) | :not_found(_, _, some(size)) {
     extra_tank.is_enough(cellar, size)
   }
 
-  alone = planner.decide(cellar, effort)
-  if alone is :planned(plan) { return :planned([], plan) }
+  own = cellar.hiring([])
+  alone = planner.decide(own, effort)
+  if alone is :planned(plan) { return :planned(Choice { taken: [], cellar: own, plan }) }
 
   all = cellar.offer_ids()
-  with_all = if all.is_empty() { copy alone } else { planner.decide(cellar.hiring(all), effort) }
+  hired = cellar.hiring(all)
+  with_all = if all.is_empty() { copy alone } else { planner.decide(hired, effort) }
   match with_all {
     :planned(plan) => {
-      whole = without_idle_tanks(cellar, Choice { taken: all, plan })
-      choice = best_choice(cellar, whole, effort) else whole
-      :planned(choice.taken, choice.plan)
+      whole = without_idle_tanks(cellar, Choice { taken: all, cellar: hired, plan })
+      :planned(best_choice(cellar, whole, effort) else whole)
     }
-    :impossible(reasons) => :impossible(reasons, extra_tank.find(cellar, effort))
+    :impossible(reasons) => {
+      proof more_tanks.all_offers_are_as_good_as_some(cellar, hired)
+      :impossible(reasons, extra_tank.find(cellar, effort))
+    }
     :not_found(closest, remedy) => {
-      if best_choice(cellar, none, effort) is some(choice) {
-        return :planned(choice.taken, choice.plan)
-      }
-
+      if best_choice(cellar, none, effort) is some(choice) { return :planned(choice) }
       if remedy is not none { return :not_found(closest, remedy, none) }
       if alone is :not_found(_, some(other)) { return :not_found(closest, other, none) }
       :not_found(closest, none, extra_tank.find(cellar, effort))
@@ -64,6 +68,9 @@ pub fn decide(cellar: Cellar, effort: Int) -> Decision {
 
 // `whole` is what the search found when it was given every offer.
 fn best_choice(cellar: Cellar, whole: Choice?, effort: Int) -> Choice? {
+  proved require if whole is some(choice) { choice.is_for(cellar) }
+  claim if result is some(choice) { choice.is_for(cellar) }
+
   if cellar.offers.size <= most_to_compare {
     cheapest(cellar, effort)
   } else {
@@ -104,14 +111,17 @@ fn price(cellar: Cellar, taken: [Size]) -> Int { taken.sum(offer => cellar.offer
 const batch_size = 8
 
 fn first_with_plan(cellar: Cellar, sets: [List<Size>], effort: Int) -> Choice? {
+  claim if result is some(choice) { choice.is_for(cellar) }
+
   // A cellar with blends is searched twice, once without them.
   effort_each = if cellar.blends.is_empty() { effort } else { effort / 2 }
   for batch in sets.chunks(batch_size) {
     proposals = parallel.map(batch, set => planner.propose(cellar.hiring(set), effort_each))
     for at, taken in batch {
       days = proposals[at] else continue
-      plan = planner.finish(cellar.hiring(taken), days, effort)
-      return without_idle_tanks(cellar, Choice { taken, plan })
+      hired = cellar.hiring(taken)
+      plan = planner.finish(hired, days, effort)
+      return without_idle_tanks(cellar, Choice { taken, cellar: hired, plan })
     }
   }
 
@@ -121,14 +131,17 @@ fn first_with_plan(cellar: Cellar, sets: [List<Size>], effort: Int) -> Choice? {
 // A tank that no order names and the harvest doesn't need isn't paid for, even if the search would
 // have missed the plan without it.
 fn without_idle_tanks(cellar: Cellar, take choice: Choice) -> Choice {
+  claim if (old choice).is_for(cellar) { result.is_for(cellar) }
+
   for offer in dearest_first(cellar, choice.taken) {
     tank = cellar.tanks.size + choice.taken.count(each => each < offer)
     if choice.plan.days.any(day => day.steps.any(step => step.tanks().has(tank))) { continue }
 
     taken = choice.taken.filter(each => each != offer)
     days = choice.plan.days.map(day => day.steps.map(step => renumbered(step, tank)))
-    plan = audit.check(cellar.hiring(taken), days) catch _ { continue }
-    choice = Choice { taken, plan }
+    hired = cellar.hiring(taken)
+    plan = audit.check(hired, days) catch _ { continue }
+    choice = Choice { taken, cellar: hired, plan }
   }
 
   choice

@@ -16,7 +16,7 @@ fn offered(offers: [(Liters, Size)]) -> Cellar {
 }
 
 fn taken_of(offers: [(Liters, Size)]) -> List<Size>? {
-  if decide(offered(offers), test_effort) is :planned(taken, _) { taken } else { none }
+  if decide(offered(offers), test_effort) is :planned(choice) { choice.taken } else { none }
 }
 
 test "the cheapest set is taken, even if it's more tanks and more work" {
@@ -75,7 +75,7 @@ test "in tiny cellars, it takes the set that trying everything prefers" {
       }
     }
 
-    if decide(cellar, test_effort) is :planned(taken, _) {
+    if decide(cellar, test_effort) is :planned(Choice { taken, .. }) {
       expect (seed, best) == (seed, some(taken.sum(at => 1 << at)))
       sizes.push(taken.size)
     } else {
@@ -96,7 +96,7 @@ test "with more than six offers, there's no plan with one of the tanks left out"
   var sizes = List<Int>()
   for seed in 0..200 {
     cellar = tiny_cellar_with_offers(seed, most_tanks: 2, offers: 7 + seed % 3)
-    :planned(taken, _) = decide(cellar, test_effort) else continue
+    :planned(Choice { taken, .. }) = decide(cellar, test_effort) else continue
     sizes.push(taken.size)
     set = taken.sum(at => 1 << at)
     for at in taken {
@@ -118,5 +118,6 @@ test "a tank that the plan has no use for isn't hired" {
   plan = audit.check(cellar.hiring(all), [
     [pump(0, 2, 950), :drain(0), :wash(0), pump(2, 0, 950), :wash(2)],
   ])
-  expect without_idle_tanks(cellar, Choice { taken: all, plan }).taken == [1, 3]
+  expect without_idle_tanks(cellar, Choice { taken: all, cellar: cellar.hiring(all), plan }).taken
+    == [1, 3]
 }

@@ -33,8 +33,7 @@ fn read_cellar_file(file: cli.FileOrDash) -> List<u8> {
 
 spec fn was_read(cellar: Cellar) -> Bool {
   any cellar_file.parse(bytes) returned parsed {
-    (any taken: List<Size> { parsed.hiring(taken) == cellar })
-      and any read_cellar_file(_) returned contents { contents == bytes }
+    cellar.is_hired_from(parsed) and any read_cellar_file(_) returned contents { contents == bytes }
   }
 }
 
@@ -56,7 +55,7 @@ fn plan_transfers(file: cli.FileOrDash) -> u8 {
   cellar = cellar_file.parse(bytes) catch e { return report_error(:bad_input, e.text()) }
 
   (output, exit) = match hiring.decide(cellar, planner.usual_effort(cellar)) {
-    :planned(taken, plan) => (report.plan(cellar.hiring(taken), plan), Exit.planned)
+    :planned(choice) => (report.plan(choice.cellar, choice.plan), Exit.planned)
     :impossible(reasons, tank) => (explain.impossible(cellar, reasons, tank), Exit.blocked)
     :not_found(closest, remedy, tank) =>
       (explain.not_found(cellar, closest, remedy, tank), Exit.blocked)

@@ -197,7 +197,7 @@ proof fn contents_give_a_layout(
 // `eased` is the same cellar, though it may ask for less room.
 proof fn a_plan_ends_in_a_layout(cellar: Cellar, eased: Cellar, lots: [Lot], ids: [TankId]) {
   require eased == Cellar { ..cellar, room_needed: eased.room_needed }
-  require eased.room_needed <= cellar.room_needed, are_all_ids(cellar, ids)
+  require eased.room_needed <= cellar.room_needed, are_staying_ids(cellar, ids)
   claim if has_plan(cellar) and are_lots_of(cellar, lots) { has_layout(eased, lots, ids) }
 
   prove every days: List<List<Step>> {
@@ -216,6 +216,12 @@ spec fn are_all_ids(cellar: Cellar, ids: [TankId]) -> Bool {
   ids.size == cellar.tanks.size and every at, id in ids { id == at }
 }
 
+spec fn are_staying_ids(cellar: Cellar, ids: [TankId]) -> Bool {
+  any all: List<TankId> {
+    are_all_ids(cellar, all) and ids == all.filter(id => not cellar.tanks[id].goes_back())
+  }
+}
+
 proof fn a_ready_cellar_is_a_layout(
   cellar: Cellar,
   lot_of: [Int],
@@ -223,7 +229,9 @@ proof fn a_ready_cellar_is_a_layout(
   tanks: [Contents],
   ids: [TankId],
 ) {
-  require is_ready(cellar, tanks), holds_lots(cellar, lot_of, lots, tanks), are_all_ids(cellar, ids)
+  require is_ready(cellar, tanks),
+    holds_lots(cellar, lot_of, lots, tanks),
+    are_staying_ids(cellar, ids)
   claim has_layout(cellar, lots, ids)
 
   contents_give_a_layout(cellar, lot_of, lots, tanks, ids)
