@@ -1,7 +1,8 @@
 // What follows for the wine from any plan that keeps the rules. These claims would fail if the
 // rules themselves were wrong. Nothing here is built into the program.
-import ./audit { after_days, are_good_days, keeps_rules }
-import ./cellar { Cellar, Contents, WineId }
+import time
+import ./audit { after_days, are_good_days, has_its_tanks, keeps_rules }
+import ./cellar { Cellar, Contents, TankId, WineId }
 import ./steps {
   Step, after_step, after_steps, are_allowed, blended_by_step, blended_by_steps, is_allowed,
   wine_total,
@@ -88,5 +89,72 @@ proof fn steps_stay_within_capacity(cellar: Cellar, tanks: [Contents], day: [Ste
 
   if not day.is_empty() {
     steps_stay_within_capacity(cellar, tanks, day[..day.size - 1])
+  }
+}
+
+// On any night after which it has no working day left, a tank that goes back is empty and washed.
+pub proof fn a_tank_goes_back_washed(
+  cellar: Cellar,
+  days: [List<Step>],
+  id: TankId,
+  until: time.Date,
+  worked: Size,
+) {
+  require keeps_rules(cellar, days), id < cellar.tanks.size, worked <= days.size
+  require cellar.tanks[id].hire?.until == until
+  require every day in worked..days.size { cellar.workdays[day] > until }
+  claim after_days(cellar, days[..worked])[id] is :clean
+  decreases days.size - worked
+
+  if worked == days.size { return }
+  a_tank_goes_back_washed(cellar, days, id, until, worked + 1)
+  an_absent_tank_is_left_alone(
+    cellar,
+    after_days(cellar, days[..worked]),
+    days[worked],
+    id,
+    cellar.workdays[worked],
+  )
+}
+
+// Until a hired tank arrives, it holds only what it began with, which is nothing.
+pub proof fn a_tank_is_unused_until_it_arrives(
+  cellar: Cellar,
+  days: [List<Step>],
+  id: TankId,
+  from: time.Date,
+  worked: Size,
+) {
+  require keeps_rules(cellar, days), id < cellar.tanks.size, worked <= days.size
+  require cellar.tanks[id].hire?.from == from
+  require every day in 0..worked { cellar.workdays[day] < from }
+  claim after_days(cellar, days[..worked])[id] == cellar.start[id]
+  decreases worked
+
+  if worked == 0 { return }
+  day = worked - 1
+  a_tank_is_unused_until_it_arrives(cellar, days, id, from, day)
+  an_absent_tank_is_left_alone(
+    cellar,
+    after_days(cellar, days[..day]),
+    days[day],
+    id,
+    cellar.workdays[day],
+  )
+}
+
+proof fn an_absent_tank_is_left_alone(
+  cellar: Cellar,
+  tanks: [Contents],
+  day: [Step],
+  id: TankId,
+  date: time.Date,
+) {
+  require has_its_tanks(cellar, day, date), id < tanks.size, id < cellar.tanks.size
+  require not cellar.tanks[id].is_here_on(date)
+  claim after_steps(tanks, day)[id] == tanks[id]
+
+  if not day.is_empty() {
+    an_absent_tank_is_left_alone(cellar, tanks, day[..day.size - 1], id, date)
   }
 }
