@@ -41,6 +41,8 @@ class Tank:
     level: int = 0
     wine: object = None  # In an empty tank, it's what was last there, or None after a wash.
     sediment: object = None  # It's None unless the tank is waiting to be racked.
+    first_day: datetime.date = datetime.date.min
+    last_day: object = None  # It's None unless the tank is hired, and goes back.
 
 
 class Crew:
@@ -66,6 +68,16 @@ class Crew:
             elif "dirty" in rest:
                 tank.wine = UNKNOWN
 
+        self.offers = {}  # Each has its price.
+        for name, size, *rest in lines["hire"]:
+            terms = dict(zip(rest[::2], rest[1::2]))
+            percent = int(terms.get("min-fill", setting["min-fill"]).rstrip("%"))
+            tank = Tank(name, int(size), percent, first_day=datetime.date.fromisoformat(terms["from"]))
+            if "until" in terms:
+                tank.last_day = datetime.date.fromisoformat(terms["until"])
+            self.offers[name] = tank, int(terms["price"])
+        self.hired, self.bill = [], 0
+
         self.at_start = self.wine_totals()
         self.declared, self.blended = collections.Counter(), collections.Counter()
         for name, _loss, amount in lines["rack"]:
@@ -82,6 +94,8 @@ class Crew:
 
     def follow(self, output):
         *days, final_map, accounts = [section.splitlines() for section in output.split("\n\n")]
+        if self.offers:
+            self.hire(days.pop(0))
         if days == [["There's no work to do."]]:
             days = []
         dates = [datetime.date.fromisoformat(re.search(r"[\d-]{10}", day[0])[0]) for day in days]
@@ -90,21 +104,44 @@ class Crew:
             self.check_night()
         for date, day in zip(dates, days):
             self.work(date, *day)
+        self.send_back(self.harvest)
         self.check_map(*final_map)
         self.check_accounts(*accounts)
 
+    def hire(self, lines):
+        wanted = []
+        for name, (tank, price) in self.offers.items():
+            if not any(line.startswith(f"Hire {name}, ") for line in lines):
+                continue
+            end = f"until {tank.last_day}" if tank.last_day else "through the harvest"
+            wanted.append(f"Hire {name}, {liters(tank.size)}, from {tank.first_day} {end}, "
+                          f"for {price:,}.")
+            self.tanks[name] = tank
+            self.hired.append(name)
+            self.bill += price
+        total = f"The hire comes to {self.bill:,}." if wanted else "No tank needs to be hired."
+        expect(lines, wanted + [total])
+
+    def send_back(self, date):
+        for tank in list(self.tanks.values()):
+            if tank.last_day and tank.last_day < date:
+                assert tank.level == 0 and tank.wine is None, f"{tank} can't go back"
+                del self.tanks[tank.name]
+
     def work(self, date, heading, *orders):
+        self.send_back(date)
+        here = {name: tank for name, tank in self.tanks.items() if tank.first_day <= date}
         assert self.start <= date < self.harvest, heading
         assert not self.closed & {str(date), f"{date:%A}".lower()}, heading
         pumped = washes = 0
         for number, order in enumerate(map(cells, orders), 1):
             if order[1] == "Wash":
-                wanted = self.wash(self.tanks[order[2]])
+                wanted = self.wash(here[order[2]])
                 washes += 1
             elif order[1] == "Drain":
-                wanted = self.drain(self.tanks[order[2]])
+                wanted = self.drain(here[order[2]])
             else:
-                source, target = (self.tanks[name] for name in order[2].split(" -> "))
+                source, target = (here[name] for name in order[2].split(" -> "))
                 amount = int(re.sub(r"\D", "", order[3]))
                 wanted = self.pump(source, target, amount, order[4].partition(", making ")[2])
                 pumped += amount
@@ -165,6 +202,8 @@ class Crew:
     def check_night(self):
         for tank in self.tanks.values():
             assert tank.level == 0 or tank.level * 100 >= tank.size * tank.min_fill, tank
+            if tank.level and tank.last_day:
+                self.seen.add("a night in a tank that goes back")
 
     def is_ready(self, tank):
         return tank.wine is None and tank.size >= self.min_tank

@@ -47,6 +47,24 @@ def check(cellar):
     crew.Crew(cellar.text()).follow(run.stdout)
 
 
+# The cellar has no empty tank, and only the first week's offer is large enough for every wine.
+def check_hiring():
+    cellar = Cellar(tank_count=69, wine_count=69, underfilled_share=0)
+    cellar.size = {tank: size for tank, size in cellar.size.items() if cellar.level[tank]}
+    cellar.sediment = {tank: loss // 4 for tank, loss in cellar.sediment.items()}  # They fit back.
+    cellar.room, cellar.pump = 0, 100000
+    offers = ["hire Large 23000 from 2027-08-02 until 2027-08-08 price 1000"]
+    offers += [f"hire H{day} 6000 from 2027-08-{day} until 2027-08-{day + 2} price {10 * day}"
+               for day in range(10, 25, 3)]
+    text = "\n".join([cellar.text(), *offers])
+    run = crew.run(text)
+    assert run.returncode == 0, run.stdout + run.stderr
+    workers = crew.Crew(text)
+    workers.follow(run.stdout)
+    crew.expect((len(workers.tanks), workers.hired), (60, ["Large"]))
+
+
+check_hiring()
 check(Cellar(tank_count=300, wine_count=43, underfilled_share=0.06))
 check(Cellar(tank_count=250, wine_count=1, underfilled_share=0.5))
 

@@ -1,0 +1,101 @@
+#!/usr/bin/env python3
+# Gives the built program, $PROGRAM, small cellars with offers. crew.py follows the orders, and the
+# program is run again on the files that its choice or its advice says something about.
+import collections
+import concurrent.futures
+import itertools
+import random
+import re
+
+import crew
+
+CASES = ["nothing hired", "one hired", "several hired", "a night in a tank that goes back",
+         "a tank that stays", "one more tank", "no advice"]
+
+
+def cellar(rng):
+    lines = ["start 2027-09-02", "harvest 2027-09-07", "closed sunday", "min-fill 95%",
+             f"room {rng.choice([0, 0, 1500])}", f"pump {rng.choice([3000, 6000, 12000])}",
+             f"washes {rng.randint(1, 3)}"]
+    for number in range(rng.randint(1, 3)):
+        size = rng.choice([1000, 2000, 3000])
+        level = rng.choice([size, size, size, rng.randrange(100, size)])
+        lines.append(f"tank T{number} {size} holds {level} {rng.choice(['Merlot', 'Syrah'])}")
+        if rng.random() < 0.6:
+            lines.append(f"rack T{number} loss {level // 50}")
+    if rng.random() < 0.4:
+        lines.append(f"tank E {rng.choice([1000, 3000])}")
+    return lines
+
+
+def offer(rng, number):
+    first = rng.choice([2, rng.randint(2, 6)])
+    until = rng.choice(["", *[f"until 2027-09-0{rng.randint(first, 6)}"] * 2])
+    return (f"hire H{number} {rng.choice([1000, 1500, 2000, 3000])} "
+            f"{rng.choice(['', '', 'min-fill 20%'])} from 2027-09-0{first} {until} "
+            f"price {rng.choice([0, 500, 500, 1000])}")
+
+
+def run(lines):
+    result = crew.run("\n".join(lines))
+    crew.expect((result.returncode, result.stderr), (int(result.stdout.startswith("No plan")), ""))
+    return result
+
+
+def has_plan(lines):
+    return run(lines).returncode == 0
+
+
+def rank(offers):
+    return sum(int(line.split()[-1]) for line in offers), len(offers), offers
+
+
+def check_plan(own, offers, output):
+    workers = crew.Crew("\n".join(own + offers))
+    workers.follow(output)
+    if not workers.hired:
+        crew.expect(output, "No tank needs to be hired.\n\n" + run(own).stdout)
+        return {"nothing hired"}
+
+    taken = tuple(line for line in offers if line.split()[1] in workers.hired)
+    for count in range(len(offers) + 1):
+        for others in itertools.combinations(offers, count):
+            assert rank(others) >= rank(taken) or not has_plan(own + list(others)), others
+    stays = {"a tank that stays" for line in taken if "until" not in line}
+    return workers.seen | stays | {"one hired" if len(taken) == 1 else "several hired"}
+
+
+def check_advice(lines, output):
+    def with_tank(size):
+        return lines + [f"tank X {size} min-fill 0%"] if size else lines
+
+    advice = output.splitlines()[-1]
+    if found := re.fullmatch(r"There is a plan with one more tank of ([\d,]+) L .*", advice):
+        size = int(found[1].replace(",", ""))
+        assert size % 100 == 0 and has_plan(with_tank(size)) and not has_plan(with_tank(size - 100))
+        return {"one more tank"}
+    if advice.startswith("There is a plan"):
+        return set()
+    assert not any(has_plan(with_tank(size)) for size in [1000, 3000, 20000])
+    return {"no advice"}
+
+
+# Returns the kinds of case that came up.
+def check(seed):
+    rng = random.Random(seed)
+    own = cellar(rng)
+    offers = [offer(rng, number) for number in range(rng.randint(2, 4))]
+    result = run(own + offers)
+    try:
+        if result.returncode:
+            return check_advice(own + offers, result.stdout)
+        return check_plan(own, offers, result.stdout)
+    except Exception:
+        print(*own, *offers, "", result.stdout, sep="\n")
+        raise
+
+
+with concurrent.futures.ThreadPoolExecutor(4) as pool:
+    results = list(pool.map(check, range(150)))
+seen = collections.Counter(case for cases in results for case in cases)
+assert all(seen[case] >= 3 for case in CASES), seen
