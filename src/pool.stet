@@ -81,7 +81,9 @@ pub fn Pool.regroup(self, leaving: [TankId], entering: [TankId]) -> List<Step> {
 
 // Gives each tank what it needs to meet its minimum, or nothing if there isn't that much left.
 fn Pool.minimum_shares(self, leaving: [TankId], entering: [TankId], available: Int) -> List<Share> {
-  var targets = entering.map(tank => Share { tank, liters: @tanks[tank].minimum }), left = available
+  var targets = List<Share>(), left = available
+  targets.reserve(entering.size + @shortfalls.size + 1)
+  for tank in entering { targets.push(Share { tank, liters: @tanks[tank].minimum }) }
   for share in @shortfalls {
     if not leaving.has(share.tank) { targets.push(share) }
   }
@@ -116,6 +118,7 @@ fn Pool.spread(self, liters: Int, edit targets: List<Share>, leaving: [TankId]) 
 // The sources and the targets have the same total.
 fn pair_up(take sources: List<Share>, targets: [Share]) -> List<Pump> {
   var pumps = List<Pump>(), next = 0
+  pumps.reserve(sources.size + targets.size)
   for target in targets {
     var wanted = target.liters
     while wanted > 0 {
@@ -135,6 +138,7 @@ fn pair_up(take sources: List<Share>, targets: [Share]) -> List<Pump> {
 // be both a source and a target.
 pub fn transfer_steps(contents: [Contents], pumps: [Pump]) -> List<Step> {
   var steps = List<Step>()
+  steps.reserve(2 * pumps.size)
   for position, pump in pumps {
     source = contents[pump.source]
     if contents[pump.target] is :dirty(last_wine) and last_wine != source.wine() {

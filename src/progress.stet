@@ -1,7 +1,7 @@
 // Measures how far the cellar is from ready. The measure is a sum over the tanks, so a move is
 // judged by looking only at the tanks that it changes.
 import splitmix
-import ./cellar { Cellar, Contents, TankId }
+import ./cellar { Cellar, Contents, Tank, TankId }
 
 pub data Progress {
   unracked_tanks: Int = 0,
@@ -23,13 +23,17 @@ pub data Progress {
 
 pub fn Progress.new(cellar: Cellar, contents: [Contents]) -> Progress {
   var progress = Progress {}
-  for id, each in contents { progress.count(cellar, id, each, 1) }
+  for id, each in contents {
+    progress.count(cellar, id, shape_of(cellar.tanks[id]), each, 1)
+  }
+
   progress
 }
 
 pub fn Progress.change(edit self, cellar: Cellar, id: TankId, before: Contents, after: Contents) {
-  @count(cellar, id, before, -1)
-  @count(cellar, id, after, 1)
+  shape = shape_of(cellar.tanks[id])
+  @count(cellar, id, shape, before, -1)
+  @count(cellar, id, shape, after, 1)
 }
 
 fn hash(numbers: [Int]) -> u64 {
@@ -39,31 +43,31 @@ fn hash(numbers: [Int]) -> u64 {
 }
 
 // Adds the tank's part of each sum, or takes it away if `sign` is -1.
-fn Progress.count(edit self, cellar: Cellar, id: TankId, contents: Contents, sign: Int) {
+fn Progress.count(
+  edit self,
+  cellar: Cellar,
+  id: TankId,
+  shape: u64,
+  contents: Contents,
+  sign: Int,
+) {
   tank = cellar.tanks[id]
   if contents.needs_racking() {
     @unracked_tanks += sign
     @unracked_liters += sign * contents.clear_liters()
   }
 
-  to_settle = min(tank.shortfall(contents), contents.clear_liters())
   if not tank.keeps(contents) {
     @underfilled_tanks += sign
-    @liters_to_settle += sign * to_settle
-  }
-
-  var shape = hash([tank.capacity, tank.minimum])
-  if tank.hire is some(hire) {
-    shape ^= hash([hire.from.day_number(), (hire.until else cellar.harvest_day).day_number()])
-    if tank.goes_back() and not contents.is_empty() {
-      @loaned_tanks += sign
-      @liters_to_return += sign * (contents.clear_liters() - to_settle)
-    }
+    @liters_to_settle += sign * to_settle(tank, contents)
   }
 
   if contents.is_empty() {
     @room += sign * cellar.room_in(tank)
     @empty_tanks = @empty_tanks +% shape *% u64.wrap(sign)
+  } else if tank.goes_back() {
+    @loaned_tanks += sign
+    @liters_to_return += sign * (contents.clear_liters() - to_settle(tank, contents))
   }
 
   held = match contents {
@@ -74,6 +78,17 @@ fn Progress.count(edit self, cellar: Cellar, id: TankId, contents: Contents, sig
   }
 
   @layout = @layout +% splitmix.mix(shape ^ held) *% u64.wrap(sign)
+}
+
+fn to_settle(tank: Tank, contents: Contents) -> Int {
+  min(tank.shortfall(contents), contents.clear_liters())
+}
+
+fn shape_of(tank: Tank) -> u64 {
+  shape = hash([tank.capacity, tank.minimum])
+  hire = tank.hire else return shape
+  from = hire.from.day_number()
+  shape ^ if hire.until is some(until) { hash([from, until.day_number()]) } else { hash([from]) }
 }
 
 pub fn Progress.room_missing(self, cellar: Cellar) -> Int {
