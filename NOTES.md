@@ -1,7 +1,9 @@
 # Notes
 
 ## Open questions
-None.
+- Should a plan that hires nothing be printed, if the search only found it because of the offers? The
+  ticket wants exactly what the file gives without them, which is then no plan. It's printed, since
+  the other choices are to withhold a plan or to pay for a tank that stands idle.
 
 ## Rules that must always hold
 1. Every liter ends up in a tank or in a sediment loss that I declared, and no tank overflows.
@@ -56,14 +58,12 @@ None.
   the set with the earliest line that the other lacks.
 - With more than six offers, the set needn't be the cheapest, but no plan was found with one of its
   tanks left out.
-- A tank that no order names and the harvest doesn't need is never hired. If the search only came
-  upon the plan because that tank was offered, the plan is still printed, even if it then hires
-  nothing and the file would give none without its offers.
+- A tank that no order names and the harvest doesn't need is never hired.
 - If an offer has a tank's name, the mistake is in the offer's line, whichever comes first. Racking an
   offer is a mistake in the `rack` line. A file still needs a tank of my own.
 - When there's no plan, the reasons and the advice allow for every offer. Extra days come at the end,
   and move no offer's dates.
 - One more tank is only advised where more days or higher limits aren't. It has no minimum fill, is
   here throughout, and may need some of the offers too. Its size is a multiple of 100 L, and no plan
-  was found with 100 L less.
+  was found with 100 L less, either with none of the offers or with all of them.
 - The same file always gives the same answer.

@@ -34,6 +34,8 @@ in the file or the command, and 3 if the output was lost.
 | `tank F1 2000 min-fill 20% holds 600 Rosé` | A tank with its own minimum, such as one with a floating lid. |
 | `rack A2 loss 250` | Draw this tank's wine off its sediment, which is the declared loss. |
 | `blend "House red" of Merlot Syrah` | These wines may be mixed, in any proportions. A wine is left out if a plan is found with just the rest of the blending. |
+| `hire H1 5000 from 2027-09-03 until 2027-09-04 price 400` | A tank that could be hired, and has to go back empty and washed after work on its last day. |
+| `hire H2 8000 min-fill 20% from 2027-09-02 price 1500` | One that would stay through the harvest. `min-fill` is optional on either kind. |
 
 The first six are required, once each, and lines may come in any order. Numbers are whole, have no
 separators, and go up to a billion. Put quotes around a name with spaces. A comment begins with a
@@ -43,20 +45,38 @@ A comment can't come directly after a wine's name that has no quotes, on a `tank
 line, since it might be a part of the name. So `Lot # 5` is refused. Write `"Lot # 5"` for the name,
 or `"Lot"  # 5` for the comment.
 
+## Hiring tanks
+
+A hired tank arrives empty and washed before work on its `from` day. Its dates may be closed days,
+but have to be from `start` to the day before `harvest`. The price is for the whole hire.
+
+If a plan is found without hiring, the output begins with "No tank needs to be hired." Otherwise it
+begins with the cheapest set of offers for which a plan is found:
+
+    Hire H1, 5,000 L, from 2027-09-03 until 2027-09-04, for 400.
+    The hire comes to 400.
+
+Ties go to fewer tanks, and then to earlier lines. With more than six offers, the set needn't be the
+cheapest, but no plan was found with one of its tanks left out. The map shows the hired tanks that
+stay.
+
 ## When there's no plan
 
 "No plan is possible" is followed by reasons that rule out every plan, such as a wine that no
 combination of tanks fits. "No plan was found" means that the search gave up. It says what its
 closest attempt left undone, and whether it found a plan with more days or higher daily limits.
+Failing that, either answer ends with the size of one more tank that gives a plan, if one was found.
+The reasons and the advice allow for every offer, so following the advice may mean hiring too.
 
 The search prefers less pumping and less blending, but doesn't promise the least. A cellar of 300
-tanks takes a few seconds, and one of 1,000 about half a minute, or longer if it's blocked.
+tanks takes a few seconds, and one of 1,000 about half a minute. A blocked one takes many searches:
+up to a minute for 60 tanks and six offers on four cores, and over a minute for 300 tanks.
 
 ## How far it's been checked
 
 **Checked on every run.** The search only proposes a plan. An audit works through it, and through
-the plan behind any advice that "there is a plan with" more days or higher limits. If the audit
-refused one, the program would stop with an error and print no orders.
+the plan behind any advice that "there is a plan with" more days, higher limits or one more tank. If
+the audit refused one, the program would stop with an error and print no orders.
 
 **Proved.** `keeps_rules` in src/audit.stet and `is_allowed` in src/steps.stet state these rules for
 a plan's own steps, taken in order. The audit never accepts a plan that breaks one, and never refuses
@@ -66,16 +86,20 @@ a plan that keeps them all.
   same wine off its sediment, or an approved blend.
 - Every night, each tank with wine in it meets its minimum.
 - No day goes over the limits on pumping and washing, and there are no more days than working days.
-- At the end, no tank that was listed is on its sediment, and the harvest has its room.
+- No order uses a hired tank outside its dates, and one that goes back is empty and washed by then.
+- At the end, no tank that was listed is on its sediment, and the harvest has its room in tanks that
+  stay.
 
 These are proved too:
 - Each wine ends with what it began with, less its declared sediment, plus or minus exactly what the
   orders to blend moved. Only an approved blend can gain liters that way, and only one of its wines
   can give them up.
 - When a cellar file gives exit code 0, all that's printed is the report of a plan that keeps the
-  rules for the cellar that was read from it.
-- The answer is only "No plan is possible" if no sequence of steps, in whole liters, keeps the rules.
-- The days or limits that are handed over to be printed as advice are ones with which there is a plan.
+  rules for the cellar that was read from it, with some of its offers. The plan uses no other tank.
+- The answer is only "No plan is possible" if no sequence of steps, in whole liters, keeps the rules
+  with any set of the offers.
+- The days, the limits or the tank that are handed over to be printed as advice are ones with which
+  there is a plan, for some set of the offers. The tank's size is a multiple of 100 L.
 - A percentage becomes the fewest whole liters that meet it. The working days are exactly the open
   days from the start until the harvest, each once and in order.
 
@@ -83,10 +107,17 @@ The proofs don't say that the program finishes, or that it never stops with an e
 few lines in src/cellar.stet that give a tank's wine, level and sediment, and `Remedy.applied_to`.
 
 **Only tested:**
-- The rest of reading the file: its words, names and numbers, and which tank each belongs to.
+- The rest of reading the file: its words, names, numbers and offers, and which tank each belongs to.
 - The printed text. A script follows the orders by its own rules, and checks each name, level, date
   and daily total, the map and the accounts. It's given two large cellars, and 300 small ones with
-  nested blends and tanks that have their own minimums, of which about half have a plan.
+  nested blends and tanks that have their own minimums, of which about half have a plan. It also
+  checks the lines that say what to hire, on 150 small cellars with offers and one of 60 tanks.
+- That the set of offers is the cheapest, or with more than six that it has no tank to spare. On tiny
+  cellars, it's compared with an exhaustive model. On larger ones, the search can miss the plan for a
+  cheaper set.
+- That the advised tank is printed with the right size, and that 100 L less gives no plan. A script
+  adds both tanks to the file, and runs it again. In a large, tight cellar the search is uneven, so a
+  smaller tank may still do.
 - That an impossible job is recognized as one, which it isn't always, and what's printed when
   there's no plan: the reasons, their figures and the closest attempt.
 - That the advice is printed with the right figures. On tiny cellars, they're read back from the

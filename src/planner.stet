@@ -1,4 +1,4 @@
-// Decides what the cellar master is told: a plan that has passed the audit, or what blocked one.
+// Decides for one set of tanks: a plan that has passed the audit, or what blocked one.
 import ./approvals
 import ./audit { Plan }
 import ./blockers { Blocker }
