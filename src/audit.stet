@@ -230,8 +230,10 @@ pub fn check(cellar: Cellar, proposal: [List<Step>]) -> Plan {
   for done, day in proposal {
     invariant tanks == after_days(cellar, proposal[..done])
     invariant are_good_days(cellar, proposal[..done])
-    invariant days.size == done
+    invariant days.size == done  // Each day that's been worked is kept.
     invariant clear_total(tanks) == clear_total(cellar.start)  // No day loses any wine.
+
+    // Each of them has the contents that it left for the night.
     invariant every at, each in days { each.night == after_days(cellar, proposal[..at + 1]) }
 
     work_day(cellar, edit tanks, day)
