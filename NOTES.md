@@ -1,9 +1,10 @@
 # Notes
 
 ## Open questions
-- Should a plan that hires nothing be printed, if the search only found it because of the offers? The
-  ticket wants exactly what the file gives without them, which is then no plan. It's printed, since
-  the other choices are to withhold a plan or to pay for a tank that stands idle.
+- May a tank that's left alone be below its minimum fill, or have a `rack` line? The ticket plans the
+  other tanks as if it weren't there, but doesn't lift rule 4 or 5, and no order may put it right. So
+  the answer is "No plan is possible", with that tank as a reason. To get a plan, give the tank a
+  lower `min-fill` of its own, or take out its `rack` line.
 
 ## Rules that must always hold
 1. Every liter ends up in a tank or in a sediment loss that I declared, and no tank overflows.
@@ -20,6 +21,9 @@
    includes the tank that I'm advised to add.
 10. No order uses a tank that isn't mine or listed as hired, or uses a hired one outside its dates.
     One that goes back is empty and washed by then.
+11. No order names a tank that I've said to leave alone, and on harvest day it holds just what it
+    held at the start.
+12. A tank that's left alone is never counted as room for the harvest.
 
 ## Other rules
 - An approved blend is a permission, in any proportions and for any two or more of its wines.
@@ -40,7 +44,8 @@
 - A tank that's drained of sediment is washed before it takes any wine. Any other emptied tank may
   take the same wine again without a wash.
 - A racked wine may go back to its own tank, once that's been washed.
-- Any wine may be moved to make way for another, even if it needs no work itself.
+- Any wine may be moved to make way for another, even if it needs no work itself, unless its tank is
+  left alone.
 - A tank in which wines have mixed holds the blend from then on, with no wash. More of the blend's
   wines may be added to it. A blend can be a part of another blend, but not of itself, even by way
   of other blends.
@@ -59,6 +64,8 @@
 - With more than six offers, the set needn't be the cheapest, but no plan was found with one of its
   tanks left out.
 - A tank that no order names and the harvest doesn't need is never hired.
+- A plan that hires nothing is printed under "No tank needs to be hired.", even if it was only found
+  because offers were listed.
 - If an offer has a tank's name, the mistake is in the offer's line, whichever comes first. Racking an
   offer is a mistake in the `rack` line. A file still needs a tank of my own.
 - When there's no plan, the reasons and the advice allow for every offer. Extra days come at the end,
@@ -66,4 +73,5 @@
 - One more tank is only advised where more days or higher limits aren't. It has no minimum fill, is
   here throughout, and may need some of the offers too. Its size is a multiple of 100 L, and no plan
   was found with 100 L less, either with none of the offers or with all of them.
+- Every one of my tanks may be left alone. Any room for the harvest then has to be hired.
 - The same file always gives the same answer.
