@@ -1,7 +1,7 @@
 // Works through a proposed plan step by step, and accepts it only if it keeps every rule. This is
 // the only way to make a Plan, so the search that proposes one doesn't have to be trusted.
 import time
-import ./cellar { Cellar, Contents, Hire, TankId }
+import ./cellar { Cellar, Contents, Hire, LeftTank, TankId }
 import ./steps { Step, after_steps, are_allowed, clear_total }
 
 // `night` is what the tanks hold when the day's steps are done.
@@ -83,10 +83,20 @@ pub spec fn are_returnable(cellar: Cellar, tanks: [Contents]) -> Bool {
   }
 }
 
+// A tank that's left alone isn't excused from its minimum, or from being racked.
+spec fn may_be_left(left: LeftTank) -> Bool {
+  match left.contents {
+    :clean | :dirty(_) => true
+    :filled(_, liters) => liters >= left.tank.minimum
+    :on_sediment(_, _, _) => false
+  }
+}
+
 pub spec fn is_ready(cellar: Cellar, tanks: [Contents]) -> Bool {
   meets_minimums(cellar, tanks)
     and (every each in tanks { each is not :on_sediment(_, _, _) })
     and are_returnable(cellar, tanks)
+    and (every left in cellar.left_alone { may_be_left(left) })
     and washed_room(cellar, tanks, cellar.tanks.size) >= cellar.room_needed
 }
 
@@ -161,6 +171,15 @@ fn check_returns(cellar: Cellar, tanks: [Contents]) {
   }
 }
 
+fn check_left_alone(cellar: Cellar) {
+  claim succeeds == every left in cellar.left_alone { may_be_left(left) }
+
+  for left in cellar.left_alone {
+    if left.contents.needs_racking() { fail Breach.not_racked }
+    if not left.tank.keeps(left.contents) { fail Breach.underfilled }
+  }
+}
+
 // The liters of tanks that are empty, washed, large enough for the harvest and still here for it.
 pub fn harvest_room(cellar: Cellar, tanks: [Contents]) -> Int {
   var room = 0
@@ -225,6 +244,7 @@ pub fn check(cellar: Cellar, proposal: [List<Step>]) -> Plan {
   }
 
   check_dates(cellar, proposal)
+  check_left_alone(cellar)
 
   var tanks = copy cellar.start, days = List<Day>()
   for done, day in proposal {

@@ -74,3 +74,19 @@ test "only a hired tank that stays is room for the harvest" {
   expect check(Cellar { ..hiring(1, none), room_needed: 2000 }, proposal) succeeds
   expect check(Cellar { ..hiring(1, 3), room_needed: 1 }, proposal) fails :too_little_room
 }
+
+fn leaving_first(contents: Contents) -> Cellar {
+  cellar_of([(1000, contents), (500, :clean)]).leaving(Set.of([0]))
+}
+
+test "a tank that's left alone isn't room for the harvest" {
+  expect check(Cellar { ..leaving_first(:clean), room_needed: 500 }, []) succeeds
+  expect check(Cellar { ..leaving_first(:clean), room_needed: 501 }, []) fails :too_little_room
+}
+
+test "a tank that's left alone still has to meet its minimum, and be off its sediment" {
+  expect check(leaving_first(:dirty(none)), []) succeeds
+  expect check(leaving_first(:filled(merlot, 900)), []) succeeds
+  expect check(leaving_first(:filled(merlot, 899)), []) fails :underfilled
+  expect check(leaving_first(:on_sediment(merlot, 1000, 0)), []) fails :not_racked
+}

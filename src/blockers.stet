@@ -16,6 +16,8 @@ part proofs/layouts, proofs/lots, proofs/pumping
 pub data Lot { wines: List<WineId>, liters: Int }
 
 pub type Blocker =
+  | left_on_sediment(name: Text)  // These two are tanks that are left alone.
+  | left_underfilled(name: Text)
   | too_little_space(most: Int)
   | too_much_to_rack(liters: Int)
   | too_large_to_rack(tank: TankId, liters: Int)  // They'd all have to move on one day.
@@ -29,7 +31,8 @@ pub fn find(cellar: Cellar, effort: Int) -> List<Blocker> {
   claim if has_plan(cellar) { result.is_empty() }
 
   lots = lots_of(cellar)
-  pumping_blockers(cellar)
+  left_alone_blockers(cellar)
+    + pumping_blockers(cellar)
     + racking_blockers(cellar, lots, effort)
     + layout_blockers(cellar, lots, effort)
 }
@@ -64,6 +67,18 @@ pub fn lots_of(cellar: Cellar) -> List<Lot> {
   sorted = lots.values().sorted_by(lot => -lot.liters)
   prove holds_lots(cellar, lot_of, sorted, cellar.start)
   sorted
+}
+
+fn left_alone_blockers(cellar: Cellar) -> List<Blocker> {
+  claim if has_plan(cellar) { result.is_empty() }
+
+  var found = List<Blocker>()
+  for left in cellar.left_alone {
+    if left.contents.needs_racking() { found.push(:left_on_sediment(left.tank.name)) }
+    if not left.tank.keeps(left.contents) { found.push(:left_underfilled(left.tank.name)) }
+  }
+
+  found
 }
 
 fn pumping_blockers(cellar: Cellar) -> List<Blocker> {

@@ -28,6 +28,9 @@ pub type Contents =
 // Permission to mix any of `parts` with each other or with `wine`, which is what the mix becomes.
 pub data Blend { wine: WineId, parts: List<WineId> }
 
+// A tank that's left alone. `position` is its place among all of the cellar's own tanks.
+pub data LeftTank { position: Size, tank: Tank, contents: Contents }
+
 pub data Cellar {
   tanks: List<Tank>,
   start: List<Contents>,  // What each tank holds before any work.
@@ -41,6 +44,8 @@ pub data Cellar {
   washes_per_day: Size,
   // The tanks for hire. A plan can only use those that are in `tanks` too.
   offers: List<Tank> = [],
+  // These aren't in `tanks`, so no step can name them and they give no room. They're in order.
+  left_alone: List<LeftTank> = [],
 } where start.size == tanks.size and every id, tank in tanks { start[id].level() <= tank.capacity }
 
 // Returns none for an empty tank.
@@ -144,6 +149,21 @@ pub fn Cellar.hiring(self, taken: [Size]) -> Cellar {
   }
 
   @with_tanks(added)
+}
+
+// Moves these tanks to `left_alone`. The others keep their order.
+pub fn Cellar.leaving(self, left: Set<TankId>) -> Cellar {
+  require @left_alone.is_empty()
+
+  others = @tank_ids().filter(id => not left.has(id))
+  Cellar {
+    ..self,
+    tanks: others.map(id => @tanks[id]),
+    start: others.map(id => @start[id]),
+    left_alone: @tank_ids()
+      .filter(id => left.has(id))
+      .map(id => LeftTank { position: id, tank: @tanks[id], contents: @start[id] }),
+  }
 }
 
 // The liters that can be pumped in.

@@ -26,6 +26,8 @@ fn blocker(cellar: Cellar, reason: Blocker) -> Text {
   daily = liters(cellar.liters_per_day)
   needed = liters(cellar.room_needed)
   match reason {
+    :left_on_sediment(name) => "{name} has to be racked, but it's to be left alone."
+    :left_underfilled(name) => "{name} is below its minimum fill, but it's to be left alone."
     :too_little_space(most) =>
       "The harvest needs {needed}, but at most {liters(most)} can be freed for it."
     :too_much_to_rack(amount) => "There are {liters(amount)} to rack, but only {workdays(cellar.workdays.size)} at {daily} a day."

@@ -11,7 +11,10 @@ const unknown_wine = -2
 data Vat { wine: Int, liters: Int, sediment: Int = 0, must_rack: Bool = false }
 data State { vats: List<Vat>, washes: Int }
 
-pub fn has_plan(cellar: Cellar) -> Bool {
+// The tanks in `left` are to be left alone. They're still among the cellar's tanks here.
+pub fn has_plan(cellar: Cellar, left: [Size] = []) -> Bool {
+  require cellar.left_alone.is_empty()
+
   start = cellar.start.map(contents => match contents {
     :clean => Vat { wine: no_wine, liters: 0 }
     :dirty(wine) => Vat { wine: wine else unknown_wine, liters: 0 }
@@ -28,8 +31,8 @@ pub fn has_plan(cellar: Cellar) -> Bool {
   for day, date in cellar.workdays {
     tomorrow = cellar.workdays.get(day + 1) else cellar.harvest_day
     nights =
-      evenings(cellar, date, mornings).filter(vats => keeps_overnight(cellar, vats, tomorrow))
-    if nights.any(vats => is_ready(cellar, vats)) { return true }
+      evenings(cellar, left, date, mornings).filter(vats => keeps_overnight(cellar, vats, tomorrow))
+    if nights.any(vats => is_ready(cellar, left, vats)) { return true }
 
     // A morning that's been tried may lead further once another tank has arrived.
     if cellar.tanks.any(tank => tank.hire is some(hire) and hire.from > date) { seen.clear() }
@@ -50,9 +53,10 @@ fn keeps_overnight(cellar: Cellar, vats: [Vat], tomorrow: time.Date) -> Bool {
   true
 }
 
-fn is_ready(cellar: Cellar, vats: [Vat]) -> Bool {
+fn is_ready(cellar: Cellar, left: [Size], vats: [Vat]) -> Bool {
   var room = 0
   for id, tank in cellar.tanks {
+    if left.has(id) { continue }
     if tank.hire?.until is not none {
       if vats[id].wine != no_wine { return false }
     } else if vats[id].wine == no_wine and tank.capacity >= cellar.smallest_harvest_tank {
@@ -64,10 +68,16 @@ fn is_ready(cellar: Cellar, vats: [Vat]) -> Bool {
 }
 
 // All that the tanks could hold after a day's work. Each round pumps one more liter.
-fn evenings(cellar: Cellar, date: time.Date, mornings: [List<Vat>]) -> List<List<Vat>> {
-  here = cellar.tanks.map(
+fn evenings(
+  cellar: Cellar,
+  left: [Size],
+  date: time.Date,
+  mornings: [List<Vat>],
+) -> List<List<Vat>> {
+  var here = cellar.tanks.map(
     tank => tank.hire is not some(hire) or hire.from <= date <= (hire.until else date)
   )
+  for id in left { here[id] = false }
   var seen = Set<State>(), round = mornings.map(vats => State { vats, washes: 0 })
   for _ in 0..=cellar.liters_per_day {
     var next_round = List<State>()

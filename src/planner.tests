@@ -21,6 +21,20 @@ test "in tiny cellars, it finds a plan exactly when trying everything does" {
   expect 100 < plans < 300
 }
 
+test "with tanks left alone, it finds a plan exactly when trying everything does" {
+  set_time_limit(120s)
+  var plans = 0
+  for seed in 0..400 {
+    cellar = Cellar { ..tiny_cellar(seed), room_needed: seed % 3 }
+    left = cellar.tank_ids().filter(id => id == seed % 5 or id == seed % 7)
+    is_planned = decide(cellar.leaving(Set.of(left)), test_effort) is :planned(_)
+    expect (seed, is_planned) == (seed, model.has_plan(cellar, left))
+    if is_planned and not left.is_empty() { plans += 1 }
+  }
+
+  expect 50 < plans < 300
+}
+
 test "it never blends when the wines can be kept apart" {
   set_time_limit(120s)
   var blended_plans = 0
