@@ -2,12 +2,13 @@
 import graph
 import time
 import unicode
-import ./cellar { Blend, Cellar, Contents, Hire, Liters, Tank, WineId }
+import ./cellar { Blend, Cellar, Contents, Hire, Liters, Tank, TankId, WineId }
 import ./words { Mistake, Percent, Words }
 
 data TankLine { name: Text, capacity: Liters, min_fill: Percent?, contents: Contents }
 data OfferLine { line: Int, name: Text, capacity: Liters, min_fill: Percent?, hire: Hire }
 data RackLine { line: Int, tank: Text, loss: Liters }
+data LeaveLine { line: Int, tank: Text }
 
 // What's been read so far. Its maps are keyed by unicode.name_key, so that case doesn't matter.
 data Draft {
@@ -16,6 +17,7 @@ data Draft {
   wine_ids: Map<Text, WineId> = Map(),
   wines: List<Text> = [],
   racks: List<RackLine> = [],
+  leaves: List<LeaveLine> = [],
   blends: List<(Int, Blend)> = [],  // Each has its line.
   closed_dates: Set<time.Date> = Set(),
   closed_weekdays: Set<Int> = Set(),
@@ -56,6 +58,7 @@ fn Draft.read_line(edit self, edit words: Words) {
       words.keyword("loss")
       @racks.push(RackLine { line: words.line, tank, loss: words.number("a loss in liters", 0) })
     }
+    "leave" => @leaves.push(LeaveLine { line: words.line, tank: words.name("a tank's name") })
     "blend" => @read_blend(edit words)
     "closed" => @read_closed(edit words)
     else => @read_setting(keyword, edit words)
@@ -76,7 +79,7 @@ fn Draft.read_setting(edit self, keyword: Str, edit words: Words) {
       if words.accept("min-tank") { @smallest_harvest_tank = words.number("a size in liters", 1) }
     }
     else => fail words.unexpected(
-      "start, harvest, closed, room, min-fill, pump, washes, tank, hire, rack or blend",
+      "start, harvest, closed, room, min-fill, pump, washes, tank, hire, rack, leave or blend",
       keyword,
     )
   }
@@ -172,6 +175,7 @@ fn Draft.into_cellar(edit self) -> Cellar {
   @check_blend_parts()
   @check_blend_nesting()
   for rack in copy @racks { @mark_sediment(rack) }
+  left = @tanks_left_alone()
 
   min_fill = @min_fill else fail missing("min-fill")
   harvest_day = @harvest else fail missing("harvest")
@@ -191,7 +195,7 @@ fn Draft.into_cellar(edit self) -> Cellar {
     liters_per_day: @pump else fail missing("pump"),
     washes_per_day: @washes else fail missing("washes"),
     offers: @offers.values().map(offer => @offered_tank(offer, min_fill, start, harvest_day)),
-  }
+  }.leaving(left)
 }
 
 fn Draft.offered_tank(
@@ -265,6 +269,23 @@ fn Draft.mark_sediment(edit self, rack: RackLine) {
   }
 
   tank.contents = :on_sediment(wine, liters - rack.loss, rack.loss)
+}
+
+fn Draft.tanks_left_alone(self) -> Set<TankId> {
+  var left = Set<TankId>()
+  for LeaveLine { line, tank } in @leaves {
+    key = unicode.name_key(tank)
+    if @offers.get(key) is some(offer) and not @tanks.has(key) {
+      fail Mistake { line, message: "{offer.name} is for hire, so it can't be left alone" }
+    }
+
+    id = @tanks.position(key) else fail Mistake { line, message: "there's no tank {tank}" }
+    if not left.add(id) {
+      fail Mistake { line, message: "{@tanks[key].name} is already left alone" }
+    }
+  }
+
+  left
 }
 
 fn Draft.is_open(self, date: time.Date) -> Bool {

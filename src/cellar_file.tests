@@ -1,3 +1,4 @@
+import ./cellar { LeftTank }
 import ./samples { hire, september }
 
 const settings = "start 2027-09-01\nharvest 2027-09-07\nroom 0\nmin-fill 95%\npump 500\nwashes 2\n"
@@ -56,7 +57,7 @@ test mistake_in {
     `line 7: expected a size in liters from 1 to 1000000000, but found "1000000001"`
   "tank A 5 min-fill 101%"              => `line 7: expected a whole percentage from 0% to 100%, but found "101%"`
   "tank A 5 min-fill 50"                => `line 7: expected a whole percentage from 0% to 100%, but found "50"`
-  "rak A loss 1"                        => `line 7: expected start, harvest, closed, room, min-fill, pump, washes, tank, hire, rack or blend, but found "rak"`
+  "rak A loss 1"                        => `line 7: expected start, harvest, closed, room, min-fill, pump, washes, tank, hire, rack, leave or blend, but found "rak"`
   "tank A 5 holds 6 Red"                => "line 7: A can't hold more than its 5 liters"
   "tank A 5 holds 5 Lot #5"             => `line 7: expected the end of the line, but found "#5"`
   "tank A 5\ntank a 6"                  => "line 8: there's already a tank a"
@@ -224,4 +225,45 @@ test mistake_in_offer {
   "H 5 from 2027-09-03 price 1\ntank h 5"        => "line 8: there's already a tank H"
   "H 5 from 2027-09-03 price 1\nhire h 6 from 2027-09-03 price 1" => "line 9: there's already an offer h"
   "H 5 from 2027-09-03 price 1\nrack h loss 0"   => "line 9: H is for hire, so it can't be racked"
+}
+
+test "tanks that are left alone are kept apart, in the order of their own lines" {
+  cellar = parse(
+    settings + """
+      leave "old VAT"  # It's sold.
+      tank A 100 dirty
+      tank B 200
+      tank "Old vat" 300 min-fill 10% holds 30 Red
+      leave A
+      """
+  )
+  expect cellar.tanks.map(tank => tank.name) == ["B"] and cellar.start == [:clean]
+  expect cellar.left_alone == [
+    LeftTank {
+      position: 0,
+      tank: Tank { name: "A", capacity: 100, minimum: 95 },
+      contents: :dirty(none),
+    },
+    LeftTank {
+      position: 2,
+      tank: Tank { name: "Old vat", capacity: 300, minimum: 30 },
+      contents: :filled(0, 30),
+    },
+  ]
+}
+
+// The first `leave` is line 8.
+fn mistake_in_leave(rest: Str) -> Text {
+  mistake_in("tank A 5\nleave {rest}\ntank B 5\nhire H 5 from 2027-09-03 price 1")
+}
+
+test mistake_in_leave {
+  "a\nleave b"          => "no mistake"
+  ""                    => "line 8: expected a tank's name, but the line ends"
+  "A B"                 => `line 8: expected the end of the line, but found "B"`
+  "Z"                   => "line 8: there's no tank Z"
+  "h"                   => "line 8: H is for hire, so it can't be left alone"
+  "B\nleave A\nleave b" => "line 10: B is already left alone"
+  "H\ntank H 5"         => "line 11: there's already a tank H"
+  "A\nrack A loss 1"    => "line 9: A is empty, so it can't be racked"
 }

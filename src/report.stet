@@ -125,7 +125,14 @@ fn Walk.record_blending(edit self, part: WineId, mix: WineId, amount: Int) {
 fn final_map(cellar: Cellar, contents: [Contents]) -> Text {
   var rows: List<List<Text>> = [["Tank", "Size", "Level", "", "Fill", "Contents"]]
   for id, tank in cellar.tanks {
-    if not tank.goes_back() { rows.push(map_row(cellar, tank, contents[id])) }
+    if not tank.goes_back() {
+      rows.push(map_row(tank, contents[id], state_of(cellar, tank, contents[id])))
+    }
+  }
+
+  for left in cellar.left_alone {
+    held = if left.contents.wine() is some(wine) { cellar.wines[wine][..] } else { "empty" }
+    rows.insert(1 + left.position, map_row(left.tank, left.contents, "{held}, left alone"))
   }
 
   room = audit.harvest_room(cellar, contents)
@@ -134,36 +141,39 @@ fn final_map(cellar: Cellar, contents: [Contents]) -> Text {
     + "  Room for the harvest: {liters(room)}, with {liters(cellar.room_needed)} needed\n"
 }
 
-// A fill is rounded down, so that only a full tank looks full.
-fn map_row(cellar: Cellar, tank: Tank, contents: Contents) -> List<Text> {
-  percent = contents.level() * 100 / tank.capacity
-  gauge = "[{"#".repeat(percent / 10).pad_end(10)}]"
+fn state_of(cellar: Cellar, tank: Tank, contents: Contents) -> Text {
   if contents.wine() is some(wine) {
-    return [
-      tank.name,
-      liters(tank.capacity),
-      liters(contents.level()),
-      gauge,
-      "{percent}%",
-      cellar.wines[wine],
-    ]
-  }
-
-  state = if contents is :dirty(_) {
+    cellar.wines[wine]
+  } else if contents is :dirty(_) {
     "empty, not washed"
   } else if cellar.room_in(tank) > 0 {
     "empty, ready for the harvest"
   } else {
     "empty, washed"
   }
+}
 
-  [tank.name, liters(tank.capacity), "", gauge, "", state]
+// A fill is rounded down, so that only a full tank looks full.
+fn map_row(tank: Tank, contents: Contents, state: Str) -> List<Text> {
+  percent = contents.level() * 100 / tank.capacity
+  gauge = "[{"#".repeat(percent / 10).pad_end(10)}]"
+  if contents.is_empty() {
+    return [tank.name, liters(tank.capacity), "", gauge, "", state]
+  }
+
+  [tank.name, liters(tank.capacity), liters(contents.level()), gauge, "{percent}%", state]
 }
 
 fn Walk.wine_accounts(edit self, end: [Contents]) -> Text {
   for id, at_start in @cellar.start {
     if at_start.wine() is some(wine) { @accounts[wine].start += at_start.level() }
     if end[id].wine() is some(wine) { @accounts[wine].end += end[id].level() }
+  }
+
+  for left in @cellar.left_alone {
+    wine = left.contents.wine() else continue
+    @accounts[wine].start += left.contents.level()
+    @accounts[wine].end += left.contents.level()
   }
 
   var rows: List<List<Text>> = [["Wine", "At the start", "Sediment", "Blending", "At the end"]]
