@@ -43,6 +43,7 @@ class Tank:
     sediment: object = None  # It's None unless the tank is waiting to be racked.
     first_day: datetime.date = datetime.date.min
     last_day: object = None  # It's None unless the tank is hired, and goes back.
+    is_left_alone: bool = False
 
 
 class Crew:
@@ -67,6 +68,8 @@ class Crew:
                 tank.level, tank.wine = int(rest[-2]), rest[-1]
             elif "dirty" in rest:
                 tank.wine = UNKNOWN
+        for [name] in lines["leave"]:
+            self.tanks[name].is_left_alone = True
 
         self.offers = {}  # Each has its price.
         for name, size, *rest in lines["hire"]:
@@ -130,7 +133,8 @@ class Crew:
 
     def work(self, date, heading, *orders):
         self.send_back(date)
-        here = {name: tank for name, tank in self.tanks.items() if tank.first_day <= date}
+        here = {name: tank for name, tank in self.tanks.items()
+                if tank.first_day <= date and not tank.is_left_alone}
         assert self.start <= date < self.harvest, heading
         assert not self.closed & {str(date), f"{date:%A}".lower()}, heading
         pumped = washes = 0
@@ -206,7 +210,7 @@ class Crew:
                 self.seen.add("a night in a tank that goes back")
 
     def is_ready(self, tank):
-        return tank.wine is None and tank.size >= self.min_tank
+        return tank.wine is None and tank.size >= self.min_tank and not tank.is_left_alone
 
     def check_map(self, title, header, *rows):
         assert all(tank.sediment is None for tank in self.tanks.values()), "a tank isn't racked"
@@ -230,6 +234,8 @@ class Crew:
             state = [gauge, "empty, ready for the harvest"]
         else:
             state = [gauge, "empty, washed" if tank.wine is None else "empty, not washed"]
+        if tank.is_left_alone:
+            state[-1] = f"{tank.wine if tank.level else 'empty'}, left alone"
         return [tank.name, liters(tank.size), *state]
 
     def check_accounts(self, title, header, *rows):

@@ -64,7 +64,23 @@ def check_hiring():
     crew.expect((len(workers.tanks), workers.hired), (60, ["Large"]))
 
 
+# Each of its working tanks comes after a hundred that are left alone.
+def check_leaving():
+    lines = []
+    for line in Cellar(tank_count=100, wine_count=15, underfilled_share=0).text().splitlines():
+        if line.startswith("tank"):
+            _tank, name, rest = line.split(" ", 2)
+            for number in range(100):
+                lines += [f"leave {name}-{number}", f"tank {name}-{number} {rest}"]
+        lines.append(line)
+    text = "\n".join(lines)
+    run = crew.run(text)
+    assert run.returncode == 0, run.stdout + run.stderr
+    crew.Crew(text).follow(run.stdout)
+
+
 check_hiring()
+check_leaving()
 check(Cellar(tank_count=300, wine_count=43, underfilled_share=0.06))
 check(Cellar(tank_count=250, wine_count=1, underfilled_share=0.5))
 
