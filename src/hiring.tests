@@ -1,5 +1,7 @@
 import ./cellar { Contents, Hire, Liters, Tank }
 import ./model
+import ./planted { tight_cellar }
+import ./report
 import ./samples { cellar_of, hire, merlot, pump, tiny_cellar_with_offers }
 
 const test_effort = 3_000_000
@@ -120,4 +122,17 @@ test "a tank that the plan has no use for isn't hired" {
   ])
   expect without_idle_tanks(cellar, Choice { taken: all, cellar: cellar.hiring(all), plan }).taken
     == [1, 3]
+}
+
+test "a plan that hires nothing is printed, even if it was only found because of an offer" {
+  (own, effort) = (tight_cellar(141, 11), 300_000)
+
+  // If the search improves, choose another cellar.
+  expect decide(own, effort) is :not_found(_, _, _)
+
+  last_day = own.workdays.last() else panic("there's a working day")
+  terms = Hire { from: last_day, until: last_day, price: 5 }
+  offer = Tank { name: "H", capacity: 100_000, minimum: 100_000, hire: terms }
+  expect decide(Cellar { ..own, offers: [offer] }, effort) is :planned(choice)
+    and report.plan(choice.cellar, choice.plan).starts_with("No tank needs to be hired.\n")
 }
