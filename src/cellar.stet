@@ -151,10 +151,27 @@ pub fn Cellar.hiring(self, taken: [Size]) -> Cellar {
   @with_tanks(added)
 }
 
+// Whether this is the `whole` cellar with just these tanks left alone, holding what they began
+// with.
+pub spec fn Cellar.leaves(self, whole: Cellar, left: Set<TankId>) -> Bool {
+  ids = range_list(0, whole.tanks.size).map(id => TankId(id))
+  others = ids.filter(id => not left.has(id))
+  @tanks == others.map(id => whole.tanks[id])
+    and @start == others.map(id => whole.start[id])
+    and @left_alone.map(each => each.position) == ids.filter(id => left.has(id))
+    and (every each in @left_alone {
+      whole.tanks.get(each.position) == each.tank
+        and whole.start.get(each.position) == each.contents
+    })
+    and Cellar { ..self, tanks: whole.tanks, start: whole.start, left_alone: [] } == whole
+}
+
 // Moves these tanks to `left_alone`. The others keep their order.
 pub fn Cellar.leaving(self, left: Set<TankId>) -> Cellar {
   require @left_alone.is_empty()
+  claim result.leaves(self, left)
 
+  prove @tank_ids() == range_list(0, @tanks.size).map(id => TankId(id))
   others = @tank_ids().filter(id => not left.has(id))
   Cellar {
     ..self,

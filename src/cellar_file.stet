@@ -272,6 +272,12 @@ fn Draft.mark_sediment(edit self, rack: RackLine) {
 }
 
 fn Draft.tanks_left_alone(self) -> Set<TankId> {
+  claim if succeeds {
+    every id: TankId {
+      result.has(id) == any leave in @leaves { @tanks.position(unicode.name_key(leave.tank)) == id }
+    }
+  }
+
   var left = Set<TankId>()
   for LeaveLine { line, tank } in @leaves {
     key = unicode.name_key(tank)

@@ -158,3 +158,62 @@ proof fn an_absent_tank_is_left_alone(
     an_absent_tank_is_left_alone(cellar, tanks, day[..day.size - 1], id, date)
   }
 }
+
+// The crew knows a tank by its name, so this is about names and not about positions.
+pub proof fn a_tank_left_alone_is_never_used(
+  whole: Cellar,
+  left: Set<TankId>,
+  own: Cellar,
+  hired: Cellar,
+  days: [List<Step>],
+  id: TankId,
+) {
+  require own.leaves(whole, left), hired.is_hired_from(own), keeps_rules(hired, days)
+  require id < whole.tanks.size, left.has(id), has_its_own_name(whole, id)
+
+  // No order names it.
+  claim every day in days {
+    every step in day { not names(hired, step, whole.tanks[id].name) }
+  }
+
+  // What's handed over for the map has it as it was at the start.
+  claim any each in hired.left_alone { each.position == id }
+  claim every each in hired.left_alone {
+    if each.position == id {
+      each.tank == whole.tanks[id] and each.contents == whole.start[id]
+    }
+  }
+
+  // The harvest has all of its room in washed tanks with other names.
+  claim room_without(hired, after_days(hired, days), whole.tanks[id].name) >= whole.room_needed
+
+  name = whole.tanks[id].name
+  prove range_list(0, whole.tanks.size).map(at => TankId(at))[id] == id
+  prove own.left_alone.map(each => each.position).has(id)
+  prove hired.left_alone == own.left_alone
+  prove every tank in own.tanks { tank.name != name }
+  prove every tank in hired.tanks { tank.name != name }
+  all_room_is_in_other_tanks(hired, after_days(hired, days), name)
+}
+
+proof fn all_room_is_in_other_tanks(cellar: Cellar, tanks: [Contents], name: Text) {
+  require tanks.size == cellar.tanks.size, every tank in cellar.tanks { tank.name != name }
+  claim room_without(cellar, tanks, name) == audit.washed_room(cellar, tanks, cellar.tanks.size)
+}
+
+spec fn has_its_own_name(cellar: Cellar, id: TankId) -> Bool {
+  name = cellar.tanks[id].name
+  (every other, tank in cellar.tanks { other == id or tank.name != name })
+    and every offer in cellar.offers { offer.name != name }
+}
+
+spec fn names(cellar: Cellar, step: Step, name: Text) -> Bool {
+  any id in step.tanks() { cellar.tanks.get(id) is some(tank) and tank.name == name }
+}
+
+spec fn room_without(cellar: Cellar, tanks: [Contents], name: Text) -> Int {
+  range_list(0, cellar.tanks.size).sum(id => {
+    tank = cellar.tanks[id]
+    if tanks[id] is :clean and tank.name != name { Int(cellar.room_in(tank)) } else { 0 }
+  })
+}

@@ -24,6 +24,7 @@ spec fn mirrors(small: [Contents], large: [Contents], ids: [TankId]) -> Bool {
 spec fn is_part_of(small: Cellar, large: Cellar, ids: [TankId]) -> Bool {
   mirrors(small.start, large.start, ids)
     and (every at, id in ids { large.tanks[id] == small.tanks[at] })
+    and large.left_alone == small.left_alone
     and large.blends == small.blends
     and large.workdays == small.workdays
     and large.room_needed == small.room_needed
