@@ -190,7 +190,6 @@ pub proof fn a_tank_left_alone_is_never_used(
   name = whole.tanks[id].name
   prove range_list(0, whole.tanks.size).map(at => TankId(at))[id] == id
   prove own.left_alone.map(each => each.position).has(id)
-  prove hired.left_alone == own.left_alone
   prove every tank in own.tanks { tank.name != name }
   prove every tank in hired.tanks { tank.name != name }
   all_room_is_in_other_tanks(hired, after_days(hired, days), name)
