@@ -33,6 +33,7 @@ in the file or the command, and 3 if the output was lost.
 | `tank A2 10000 holds 9900 Syrah` | A tank with wine in it. The liters include any sediment. |
 | `tank F1 2000 min-fill 20% holds 600 Rosé` | A tank with its own minimum, such as one with a floating lid. |
 | `rack A2 loss 250` | Draw this tank's wine off its sediment, which is the declared loss. |
+| `leave A3` | Leave this tank alone: no order may name it, not even a wash. |
 | `blend "House red" of Merlot Syrah` | These wines may be mixed, in any proportions. A wine is left out if a plan is found with just the rest of the blending. |
 | `hire H1 5000 from 2027-09-03 until 2027-09-04 price 400` | A tank that could be hired, and has to go back empty and washed after work on its last day. |
 | `hire H2 8000 min-fill 20% from 2027-09-02 price 1500` | One that would stay through the harvest. `min-fill` is optional on either kind. |
@@ -44,6 +45,16 @@ separators, and go up to a billion. Put quotes around a name with spaces. A comm
 A comment can't come directly after a wine's name that has no quotes, on a `tank` line or a `blend`
 line, since it might be a part of the name. So `Lot # 5` is refused. Write `"Lot # 5"` for the name,
 or `"Lot"  # 5` for the comment.
+
+## Leaving a tank alone
+
+Write one `leave` line for each of your own tanks that mustn't be touched. The other tanks and any
+hiring are planned as if it weren't there, and it's never room for the harvest. It keeps its row on
+the map, as `Merlot, left alone` or `empty, left alone`, and its wine is in the accounts.
+
+Its minimum fill and any `rack` line still count. If it's below that minimum or has to be racked, no
+plan is possible, and the tank is given as a reason. To let it stand part full, give it its own
+minimum, as in `tank A3 5000 min-fill 0% holds 2000 Merlot`.
 
 ## Hiring tanks
 
@@ -89,8 +100,12 @@ a plan that keeps them all.
 - No order uses a hired tank outside its dates, and one that goes back is empty and washed by then.
 - At the end, no tank that was listed is on its sediment, and the harvest has its room in tanks that
   stay.
+- A tank that's left alone also meets its minimum, and isn't waiting to be racked.
 
 These are proved too:
+- No step of a plan names a tank that's left alone, and the harvest has all of its room in other
+  tanks. What's handed over for the map has that tank with what it held at the start. This assumes
+  that no other tank or offer has its name. That the file is refused otherwise is only tested.
 - Each wine ends with what it began with, less its declared sediment, plus or minus exactly what the
   orders to blend moved. Only an approved blend can gain liters that way, and only one of its wines
   can give them up.
@@ -107,11 +122,15 @@ The proofs don't say that the program finishes, or that it never stops with an e
 few lines in src/cellar.stet that give a tank's wine, level and sediment, and `Remedy.applied_to`.
 
 **Only tested:**
-- The rest of reading the file: its words, names, numbers and offers, and which tank each belongs to.
+- The rest of reading the file: its words, names, numbers, offers and `leave` lines, and which tank
+  each belongs to.
 - The printed text. A script follows the orders by its own rules, and checks each name, level, date
   and daily total, the map and the accounts. It's given two large cellars, and 300 small ones with
   nested blends and tanks that have their own minimums, of which about half have a plan. It also
   checks the lines that say what to hire, on 150 small cellars with offers and one of 60 tanks.
+- That tanks which are left alone change nothing else, and are printed on the map and in the
+  accounts. On 300 small cellars, a script follows each plan, and compares the hiring, the orders or
+  the reasons with those of the file without them.
 - That the set of offers is the cheapest, or with more than six that it has no tank to spare. On tiny
   cellars, it's compared with an exhaustive model. On larger ones, the search can miss the plan for a
   cheaper set.
