@@ -89,41 +89,42 @@ up to a minute for 60 tanks and six offers on four cores, and over a minute for 
 the plan behind any advice that "there is a plan with" more days, higher limits or one more tank. If
 the audit refused one, the program would stop with an error and print no orders.
 
-**Proved.** `keeps_rules` in src/audit.stet and `is_allowed` in src/steps.stet state these rules for
-a plan's own steps, taken in order. The audit never accepts a plan that breaks one, and never refuses
-a plan that keeps them all.
+**Proved.** The audit never accepts a plan that breaks one of these rules, and never refuses a plan
+that keeps them all. `keeps_rules` in src/audit.stet states them.
 - No pump overflows a tank or draws its sediment, and only sediment is drained.
 - Wine only goes into a washed tank, an empty one that last held the same wine, one that holds the
   same wine off its sediment, or an approved blend.
+- A tank that's drained of sediment is washed before it takes any wine.
 - Every night, each tank with wine in it meets its minimum.
 - No day goes over the limits on pumping and washing, and there are no more days than working days.
 - No order uses a hired tank outside its dates, and one that goes back is empty and washed by then.
-- At the end, no tank that was listed is on its sediment, and the harvest has its room in tanks that
-  stay.
+- At the end, every tank with a `rack` line has been racked. The harvest has its room in tanks that
+  are empty, washed, large enough and still here.
 - A tank that's left alone also meets its minimum, and isn't waiting to be racked.
 
 These are proved too:
-- No step of a plan names a tank that's left alone, and the harvest has all of its room in other
-  tanks. What's handed over for the map has that tank with what it held at the start. This assumes
-  that no other tank or offer has its name. That the file is refused otherwise is only tested.
+- A tank that's left alone is in no step of a plan, ends with what it held at the start, and isn't
+  needed for the harvest's room.
 - Each wine ends with what it began with, less its declared sediment, plus or minus exactly what the
   orders to blend moved. Only an approved blend can gain liters that way, and only one of its wines
   can give them up.
-- When a cellar file gives exit code 0, all that's printed is the report of a plan that keeps the
-  rules for the cellar that was read from it, with some of its offers. The plan uses no other tank.
+- When a cellar file gives exit code 0, all that's printed is the report of a plan that passed the
+  audit. It uses only your own tanks and some of your offers.
 - The answer is only "No plan is possible" if no sequence of steps, in whole liters, keeps the rules
   with any set of the offers.
-- The days, the limits or the tank that are handed over to be printed as advice are ones with which
-  there is a plan, for some set of the offers. The tank's size is a multiple of 100 L.
+- More days, higher limits or one more tank are only advised if a plan with them passed the audit.
+  That plan may need some of the offers too.
 - A percentage becomes the fewest whole liters that meet it. The working days are exactly the open
   days from the start until the harvest, each once and in order.
 
-The proofs don't say that the program finishes, or that it never stops with an error. They trust the
-few lines in src/cellar.stet that give a tank's wine, level and sediment, and `Remedy.applied_to`.
+The proofs are about the cellar once it's been read, and the answer before it's put into words. They
+assume that no two tanks or offers share a name. They trust the few lines that give a tank's wine,
+level and sediment, and those that add the advised days or limits to a cellar. They don't say that
+the program finds a plan, that it finishes, or that it never stops with an error.
 
 **Only tested:**
-- The rest of reading the file: its words, names, numbers, offers and `leave` lines, and which tank
-  each belongs to.
+- Reading the file: that each minimum, `rack` and `leave` line reaches the right tank, that the
+  dates, limits, blends and offers are the ones you wrote, and that a repeated name is refused.
 - The printed text. A script follows the orders by its own rules, and checks each name, level, date
   and daily total, the map and the accounts. It's given two large cellars, and 300 small ones with
   nested blends and tanks that have their own minimums, of which about half have a plan. It also
@@ -133,10 +134,10 @@ few lines in src/cellar.stet that give a tank's wine, level and sediment, and `R
   the reasons with those of the file without them.
 - That the set of offers is the cheapest, or with more than six that it has no tank to spare. On tiny
   cellars, it's compared with an exhaustive model. On larger ones, the search can miss the plan for a
-  cheaper set.
-- That the advised tank is printed with the right size, and that 100 L less gives no plan. A script
-  adds both tanks to the file, and runs it again. In a large, tight cellar the search is uneven, so a
-  smaller tank may still do.
+  cheaper set. REVIEWS.md has a file in which a tank is hired though none is needed.
+- That the advised tank is printed with the right size, a multiple of 100 L, and that 100 L less
+  gives no plan. A script adds both tanks to the file, and runs it again. In a large, tight cellar
+  the search is uneven, so a smaller tank may still do.
 - That an impossible job is recognized as one, which it isn't always, and what's printed when
   there's no plan: the reasons, their figures and the closest attempt.
 - That the advice is printed with the right figures. On tiny cellars, they're read back from the
