@@ -60,3 +60,79 @@ Each of these was seen, and is allowed by README.md, NOTES.md or a ticket, but c
    `Cellar(1000, 142, 0)` with `room 1091000`.
 5. **A part-full tank that's left alone blocks all the work,** even if its wine is sold and waiting
    for the truck. This is the open question in NOTES.md.
+
+## 2027-01-08, second review
+One new bug was found. No printed plan broke a rule, and nothing panicked. The code hasn't changed
+since the review above, so its bug is still open.
+
+### What was tried
+- 11,700 random cellars of 5 to 30 tanks, many with overlapping blends or with offers. test/crew.py
+  followed every plan, and none left a tank dirty when a wash was spare. 11 cellars with offers passed
+  a limit of 20 s, and weren't checked.
+- About 530 plans that blend, run again with each wine taken out of its blend.
+- 325 plans that hire, in cellars with blends, run again with each cheaper set. None gave a plan.
+- 393 pieces of advice on days and limits, written back into the file. Each gave a plan.
+- Up to 300 barrels of one wine to rack, top up, fill from one tank or gather into one, and 300 wines
+  to rack through one spare tank. Each got a plan within 3 s.
+- Names that look alike or are keywords, odd numbers, other encodings, and closed input and output.
+
+### Bug: a wine is blended, though the program has a plan with just the rest of the blending
+    start 2027-09-01
+    harvest 2027-09-03
+    room 10800
+    min-fill 95%
+    pump 6000
+    washes 1
+    tank T0 8000 dirty
+    tank T1 2000 holds 2000 W7
+    tank T2 8000 min-fill 20% dirty
+    tank T3 2000 min-fill 0% holds 1970 W5
+    rack T3 loss 30
+    tank T4 3000 holds 2990 W6
+    tank T5 3000 min-fill 20% holds 3000 W2
+    rack T5 loss 60
+    tank T6 8000 holds 8000 W2
+    tank T7 2000 holds 2000 W9
+    rack T7 loss 40
+    tank T9 2500
+    tank T10 5000 dirty
+    tank T11 3000 min-fill 0% holds 3000 W8
+    tank T12 2000 holds 660 W7
+    rack T12 loss 10
+    tank T13 5000 holds 5000 W8
+    tank T14 2000 holds 1930 W4
+    tank T15 1000 min-fill 50%
+    tank T16 500 dirty
+    tank T17 2000 holds 2000 W7
+    rack T17 loss 40
+    tank T19 5000 min-fill 50%
+    tank T20 1000 holds 1000 W5
+    rack T20 loss 20
+    tank T23 8000 holds 8000 W0
+    tank T25 10000 dirty
+    blend B0 of W5 W4 W6
+    blend B1 of W9 W0 W7
+    blend B2 of W4 W9 W0 W5
+
+**The right answer** leaves W4 as it is. README.md says "A wine is left out if a plan is found with
+just the rest of the blending." Delete the line `blend B0 …`, and the program prints such a plan. It
+makes B1 and B2 of the same wines, in the same two days, and never touches T14.
+
+**The program** orders `Blend  T20 -> T14  70 L  W5 into W4, making B0`. That turns all 1,930 L of W4
+into a blend, which can't be undone, and there's no warning. Unlike in item 1 above, the plan is one
+that the program does find, when it's given just the rest of the blending.
+
+It's rare: 2 of the 530 plans had it. In the other, 10 L of a fourth wine went into a blend.
+
+### For the owner to decide
+Each of these was seen, and is allowed by README.md or NOTES.md, but could hurt.
+1. **The advice can ask for far more than is needed,** and doesn't say that less may do. One cellar
+   was told "6 working days, in place of 2", and got a plan with 3. Of 150 that were advised more
+   pumping and more washes, 64 got a plan with the pumping alone.
+2. **A name without quotes can approve the wrong blend.** With wines `Cabernet`, `Sauvignon` and
+   `"Cabernet Sauvignon"`, the line `blend Red of Merlot Cabernet Sauvignon` gets the first two mixed.
+3. **Names that look the same can be two wines.** `"Pinot noir"` with a pasted no-break space isn't
+   the one with a plain space. The answer was "No plan is possible", though the two fill one tank.
+4. **A `closed` date in the wrong year is silently ignored,** so work can be ordered on the day meant.
+5. **A `blend` line can make a small, blocked cellar slow.** One of ten tanks took 2 s without the
+   line and 36 s with it, and printed nothing until it had the extra tank's size.
