@@ -1,10 +1,7 @@
 # Notes
 
 ## Open questions
-- May a tank that's left alone be below its minimum fill, or have a `rack` line? The ticket plans the
-  other tanks as if it weren't there, but doesn't lift rule 4 or 5, and no order may put it right. So
-  the answer is "No plan is possible", with that tank as a reason. To get a plan, give the tank a
-  lower `min-fill` of its own, or take out its `rack` line.
+None.
 
 ## Rules that must always hold
 1. Every liter ends up in a tank or in a sediment loss that I declared, and no tank overflows.
@@ -73,5 +70,7 @@
 - One more tank is only advised where more days or higher limits aren't. It has no minimum fill, is
   here throughout, and may need some of the offers too. Its size is a multiple of 100 L, and no plan
   was found with 100 L less, either with none of the offers or with all of them.
+- A tank that's left alone is excused from neither its minimum nor its `rack` line. If it's below the
+  one or has the other, the answer is "No plan is possible", with that tank as a reason.
 - Every one of my tanks may be left alone. Any room for the harvest then has to be hired.
 - The same file always gives the same answer.
