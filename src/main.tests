@@ -748,3 +748,65 @@ test "every tank may be left alone" with scenarios {
       """)
   })
 }
+
+fn spells(line: Int, name: Str) -> CommandResult {
+  CommandResult {
+    exit_code: 2,
+    stderr: "transfers: line {line}: put quotes around \"{name}\" if it's one name, "
+      + "or else around each name\n",
+  }
+}
+
+test "a name without its quotes isn't taken for other wines or another tank" with scenarios {
+  with_tool(() => {
+    expect run_for_a_day("""
+      room 0
+      tank A 5000 holds 2500 Cabernet
+      tank B 5000 holds 2500 Sauvignon
+      blend Red of Merlot Cabernet Sauvignon
+      tank C 1000 holds 1000 "cabernet sauvignon"
+      tank D 1000 holds 1000 Merlot
+      """)
+      == spells(9, "cabernet sauvignon")
+    expect run_for_a_day("""
+      room 0
+      tank A 5000 holds 4700 Merlot
+      tank Cuve 300 holds 300 Merlot
+      tank "Cuve # 2" 300 holds 300 Merlot
+      leave Cuve # 2
+      """)
+      == spells(10, "Cuve # 2")
+  })
+}
+
+test "words that are quoted, or begin in a comment, spell no longer name" with scenarios {
+  with_tool(() => {
+    result = run_for_a_day("""
+      room 0
+      tank Cuve 1000 holds 1000 Cabernet
+      tank "Cuve # 2" 1000 holds 1000 Sauvignon
+      tank C 1000 holds 1000 "Cabernet Sauvignon"
+      blend Red of "Cabernet" "Sauvignon"
+      leave Cuve # next to Cuve # 2
+      """)
+    expect result.exit_code == 0
+    expect result.stdout == """
+      There's no work to do.
+
+      The cellar on harvest day, Friday 2027-09-03
+        Tank         Size    Level                Fill  Contents
+        Cuve      1,000 L  1,000 L  [##########]  100%  Cabernet, left alone
+        Cuve # 2  1,000 L  1,000 L  [##########]  100%  Sauvignon
+        C         1,000 L  1,000 L  [##########]  100%  Cabernet Sauvignon
+        Room for the harvest: 0 L, with 0 L needed
+
+      Where every liter went
+        Wine                At the start  Sediment  Blending  At the end
+        Cabernet                 1,000 L                         1,000 L
+        Sauvignon                1,000 L                         1,000 L
+        Cabernet Sauvignon       1,000 L                         1,000 L
+        Total                    3,000 L                         3,000 L
+
+      """
+  })
+}
