@@ -1,3 +1,4 @@
+import random
 import ./cellar { LeftTank }
 import ./samples { hire, september }
 
@@ -266,4 +267,42 @@ test mistake_in_leave {
   "B\nleave A\nleave b" => "line 10: B is already left alone"
   "H\ntank H 5"         => "line 11: there's already a tank H"
   "A\nrack A loss 1"    => "line 9: A is empty, so it can't be racked"
+}
+
+// Each of these words is a tank and a wine.
+const short_names = "tank a 5 holds 5 a\ntank b 5 holds 5 b\ntank é 5 holds 5 é\n"
+
+fn some_words(edit rng: random.Rng, choices: [Str], most: Size) -> List<Text> {
+  List.filled_by(rng.between(2, most), _ => "{choices[rng.below(choices.size)]}")
+}
+
+test "a line is refused just when its bare words spell a longer name, wherever that's given" {
+  var rng = random.new(1), refused = 0, accepted = 0
+  (opening, naming) = each(
+    ("blend X of", "tank C 5 holds 5 NAME"),
+    ("blend X of", `blend NAME of "a" "b"`),
+    ("leave", "tank NAME 5"),
+    ("leave", "hire NAME 5 from 2027-09-03 price 1"),
+  )
+  for _ in 0..2000 {
+    name = some_words(edit rng, ["a", "b", "é", "#"], 3)
+    written = some_words(edit rng, ["a", "b", "é", "#", `"a"`, `"b"`], 5)
+    line = "{opening} {written.join(if rng.chance(0.5) { " " } else { " \t " })}"
+    is_first = rng.chance(0.5)
+    file = short_names + if is_first { "{line}\n{naming}" } else { "{naming}\n{line}" }
+    given = unicode.upper(name.join(" ".repeat(rng.between(1, 2))))
+    mistake = mistake_in(file.replace("NAME", "\"{given}\""))
+
+    (before, after) = " {written.join(" ")} ".cut_text(" {name.join(" ")} ")
+    if after is not none and not before.has('#') and name[0] != "#" {
+      wanted = "line {if is_first { 10 } else { 11 }}: put quotes around"
+      expect (file, given, mistake.starts_with(wanted)) == (file, given, true)
+      refused += 1
+    } else {
+      expect (file, given, mistake) == (file, given, mistake_in(file.replace("NAME", "Other")))
+      if mistake == "no mistake" { accepted += 1 }
+    }
+  }
+
+  expect refused > 20 and accepted > 100
 }
