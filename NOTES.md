@@ -21,6 +21,7 @@ None.
 11. No order names a tank that I've said to leave alone, and on harvest day it holds just what it
     held at the start.
 12. A tank that's left alone is never counted as room for the harvest.
+13. A name that I forgot to quote never silently approves another blend or leaves another tank alone.
 
 ## Other rules
 - An approved blend is a permission, in any proportions and for any two or more of its wines.
@@ -49,6 +50,8 @@ None.
 - Spare washes before the harvest go to the remaining empty tanks, largest first. The map marks any
   that there was no time for.
 - Names of tanks and wines ignore case, and are printed as they were first written.
+- A blend's own name is a wine's name, so `blend "Merlot Syrah" of Merlot Syrah` is refused until its
+  parts are quoted.
 - `start` can't be a closed day, a loss has to be less than what the tank holds, and each part of a
   blend has to be in a tank or be a blend.
 - A hired tank arrives empty and washed, before work on its `from` day. With `until`, it leaves after

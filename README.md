@@ -46,6 +46,13 @@ A comment can't come directly after a wine's name that has no quotes, on a `tank
 line, since it might be a part of the name. So `Lot # 5` is refused. Write `"Lot # 5"` for the name,
 or `"Lot"  # 5` for the comment.
 
+A line is also refused if two or more unquoted words in a row spell a wine's or blend's name after a
+blend's `of`, or a tank's or offer's name after `leave`. Write `"Cabernet Sauvignon"` for the one
+wine, or `"Cabernet" "Sauvignon"` for the two. The words may run on through a `#`, as in
+`leave Cuve # 2`, but don't begin in a comment. The name may be anywhere in the file, and case and
+the amount of space between words are ignored. Only whole words count, and only names that the file
+has: `leave Cuve # 2, sold` leaves `Cuve` alone.
+
 ## Leaving a tank alone
 
 Write one `leave` line for each of your own tanks that mustn't be touched. The other tanks and any

@@ -3,12 +3,15 @@ import graph
 import time
 import unicode
 import ./cellar { Blend, Cellar, Contents, Hire, Liters, Tank, TankId, WineId }
-import ./words { Mistake, Percent, Words }
+import ./words { LongNames, Mistake, Percent, Words }
 
 data TankLine { name: Text, capacity: Liters, min_fill: Percent?, contents: Contents }
 data OfferLine { line: Int, name: Text, capacity: Liters, min_fill: Percent?, hire: Hire }
 data RackLine { line: Int, tank: Text, loss: Liters }
 data LeaveLine { line: Int, tank: Text }
+
+// The rest of a line, in which a name that lacks its quotes could be taken for another.
+type Naming = wines(Words) | tank(Words)
 
 // What's been read so far. Its maps are keyed by unicode.name_key, so that case doesn't matter.
 data Draft {
@@ -19,6 +22,7 @@ data Draft {
   racks: List<RackLine> = [],
   leaves: List<LeaveLine> = [],
   blends: List<(Int, Blend)> = [],  // Each has its line.
+  namings: List<Naming> = [],
   closed_dates: Set<time.Date> = Set(),
   closed_weekdays: Set<Int> = Set(),
   settings_given: Set<Text> = Set(),
@@ -37,18 +41,24 @@ const weekdays: List<Text> = [
 
 pub fn parse(bytes: [u8]) -> Cellar {
   text = bytes.utf8() else fail Mistake { line: none, message: "the file isn't UTF-8 text" }
-  var draft = Draft {}
-  for index, line in text.trim_prefix("\u{feff}").lines() {
-    var words = Words(index + 1, line)
-    if words.is_done() { continue }
-    draft.read_line(edit words)
-    words.finish()
+  lines = text.trim_prefix("\u{feff}").lines()
+
+  // It reads on after a mistake, since a later name may show that it's only for want of quotes.
+  var draft = Draft {}, first_mistake: Mistake? = none
+  for index, line in lines {
+    draft.read_line(index + 1, line) catch mistake {
+      if first_mistake is none { first_mistake = mistake }
+    }
   }
 
+  draft.check_quotes(last_line: first_mistake?.line else lines.size)
+  if first_mistake is some(mistake) { fail mistake }
   draft.into_cellar()
 }
 
-fn Draft.read_line(edit self, edit words: Words) {
+fn Draft.read_line(edit self, line: Int, text: Str) {
+  var words = Words(line, text)
+  if words.is_done() { return }
   keyword = words.next("a keyword")
   match keyword {
     "tank" => @read_tank(edit words)
@@ -58,11 +68,16 @@ fn Draft.read_line(edit self, edit words: Words) {
       words.keyword("loss")
       @racks.push(RackLine { line: words.line, tank, loss: words.number("a loss in liters", 0) })
     }
-    "leave" => @leaves.push(LeaveLine { line: words.line, tank: words.name("a tank's name") })
+    "leave" => {
+      @namings.push(:tank(words))
+      @leaves.push(LeaveLine { line: words.line, tank: words.name("a tank's name") })
+    }
     "blend" => @read_blend(edit words)
     "closed" => @read_closed(edit words)
     else => @read_setting(keyword, edit words)
   }
+
+  words.finish()
 }
 
 fn Draft.read_setting(edit self, keyword: Str, edit words: Words) {
@@ -133,11 +148,13 @@ fn Draft.read_blend(edit self, edit words: Words) {
   }
 
   words.keyword("of")
+  naming = Naming.wines(words)
   var parts = List<WineId>()
   while not words.is_done() {
     parts.push_unique(@wine_id(words.wine_name("a wine's name")))
   }
 
+  @namings.push(naming)  // It's left until now, so that `wine_name` is the first to ask for quotes.
   if parts.size < 2 {
     fail words.mistake("a blend needs two or more different wines")
   }
@@ -164,6 +181,18 @@ fn Draft.wine_id(edit self, name: Str) -> WineId {
   id = @wine_ids.get_or_insert(unicode.name_key(name), @wines.size)
   if id == @wines.size { @wines.push(name) }
   id
+}
+
+fn Draft.check_quotes(self, last_line: Int) {
+  wines = LongNames(@wines)
+  tanks = LongNames(@tanks.map((_, tank) => tank.name) + @offers.map((_, offer) => offer.name))
+  for naming in @namings {
+    match naming {
+      :wines(words) | :tank(words) if words.line > last_line => return
+      :wines(words) => words.check_quotes(wines)
+      :tank(words) => words.check_quotes(tanks)
+    }
+  }
 }
 
 fn missing(keyword: Str) -> Mistake {

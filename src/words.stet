@@ -1,5 +1,6 @@
 // Splits one line of a cellar file into words, and reads them from left to right.
 import time
+import unicode
 import ./cellar { Liters, max_liters }
 
 // `line` is none if the mistake is in the file as a whole.
@@ -13,7 +14,8 @@ pub Mistake is Shown {
 
 data Word { text: Text, is_quoted: Bool }
 
-pub type Words { pub readonly line: Int, unread: Deque<Word>, has_comment: Bool = false }
+// `comment` begins with its #.
+pub type Words { pub readonly line: Int, unread: Deque<Word>, comment: Text = "" }
 
 // An editor may show these as the end of a line, so a comment mustn't silently run on past one.
 fn is_line_break(char: Char) -> Bool {
@@ -25,7 +27,7 @@ fn is_line_break(char: Char) -> Bool {
 pub fn Words.new(line: Int, text: Str) -> Words {
   var words = Words { line, unread: Deque() }, rest = text.trim()
   if rest.chars.any(is_line_break) { fail words.mistake("a line has to end with LF or CR LF") }
-  if rest.starts_with("#") { return Words { ..words, has_comment: true } }
+  if rest.starts_with("#") { return Words { ..words, comment: rest } }
 
   while not rest.is_empty() {
     if rest.strip_prefix("\"") is some(quoted) {
@@ -35,7 +37,7 @@ pub fn Words.new(line: Int, text: Str) -> Words {
     } else {
       word = rest.words().first() else panic("trimmed text that isn't empty has a word")
       if word == "#" {
-        words.has_comment = true
+        words.comment = rest
         break
       }
 
@@ -86,11 +88,39 @@ pub fn Words.name(edit self, wanted: Str) -> Text {
 
 // Nobody can tell `Lot # 5` from `Lot` and a comment, and a wrong guess could mix two wines.
 pub fn Words.wine_name(edit self, wanted: Str) -> Text {
-  if @has_comment and @unread.size == 1 and not @unread[0].is_quoted {
+  if not @comment.is_empty() and @unread.size == 1 and not @unread[0].is_quoted {
     fail @mistake("put quotes around a wine's name if a # comes next")
   }
 
   @name(wanted)
+}
+
+// Neither case nor the space between words matters.
+fn spelling(text: Str) -> List<Text> { text.words().map(word => unicode.name_key(word)) }
+
+data LongName { text: Text, spelling: List<Text> }
+
+// The names that have two or more words.
+pub type LongNames { by_first_word: Map<Text, List<LongName>> }
+
+pub fn LongNames.new(names: [Text]) -> LongNames {
+  long = names
+    .map(text => LongName { text, spelling: spelling(text) })
+    .filter(name => name.spelling.size > 1)
+  LongNames { by_first_word: long.group_by(name => copy name.spelling[0]) }
+}
+
+// Fails if unread words with no quotes spell one of the names. They may run on into the comment.
+pub fn Words.check_quotes(self, names: LongNames) {
+  // A quoted word is a gap, which is in no spelling.
+  bare = @unread.map(word => if word.is_quoted { " " } else { unicode.name_key(word.text) })
+  line = bare + spelling(@comment)
+  for at, word in bare {
+    alike = names.by_first_word.get(word) else continue
+    name = alike.first_where(each => line[at..].first_items(each.spelling.size) == each.spelling)
+      else continue
+    fail @mistake("put quotes around \"{name.text}\" if it's one name, or else around each name")
+  }
 }
 
 // Reads a number of liters, or any other whole number in the same range.
