@@ -1,3 +1,4 @@
+import random
 import ./cellar { Blend, WineId }
 import ./model
 import ./planted { tight_cellar }
@@ -98,6 +99,60 @@ test "a wine only goes into a blend if the plan's other blending isn't enough" {
   // The search misses the plan with less blending for these two, even if it's given no other.
   expect missed == [2102, 3258]
   expect plans > 30
+}
+
+fn approved(cellar: Cellar) -> List<(WineId, WineId)> {
+  cellar.blends.flat_map(blend => blend.parts.map(wine => (wine, blend.wine)))
+}
+
+// A crowded cellar whose part-full tanks often have to be blended, with many ways to do it.
+fn remnants(seed: Int) -> Cellar {
+  var rng = random.new(seed), tanks = List<(Liters, Contents)>()
+  wines = List<WineId>.filled_by(rng.between(4, 7), wine => wine)
+  for wine in wines + rng.sample(wines, 3) {
+    size = 500 * rng.between(1, 6)
+    tanks.push((size, :filled(wine, if rng.chance(0.7) { size } else { rng.between(50, size) })))
+  }
+
+  tanks.push((500 * rng.between(1, 6), :clean))
+  Cellar {
+    ..samples.cellar_of(tanks),
+    wines: List.filled_by(wines.size + 4, wine => "W{wine}"),
+    blends: List.filled_by(4, at => Blend { wine: wines.size + at, parts: rng.sample(wines, 3) }),
+    liters_per_day: 3000,
+  }
+}
+
+// The effort is low, so that these searches run out of it as those of a large cellar do.
+test "in crowded cellars, no plan is found with just the rest of a plan's blending" {
+  set_time_limit(120s)
+  effort = 100_000
+  var sizes = List<Int>()
+  for seed in 0..300 {
+    cellar = if seed % 3 == 0 { tight_cellar(seed, 8 + seed % 7) } else { remnants(seed) }
+    :planned(plan) = decide(cellar, effort) else continue
+    made = blendings(cellar, plan)
+    sizes.push(made.size)
+    if made.is_empty() { continue }
+
+    // The other wines keep to the blends that they're in, or may go into any of theirs.
+    var rests = made.map(left_out => made.filter(each => each != left_out))
+    held = cellar.start.filter_map(each => each.wine())
+    unblended = held.filter(wine => made.all(each => each.0 != wine))
+    for wine in held.filter(wine => not unblended.has(wine)) {
+      rests.push_unique(
+        approved(cellar).filter(each => each.0 != wine and not unblended.has(each.0))
+      )
+    }
+
+    for stricter in rests.map(rest => approving_only(cellar, rest))
+        + [Cellar { ..cellar, blends: [] }] {
+      is_planned = decide(stricter, effort) is :planned(_)
+      expect (seed, is_planned) == (seed, false)
+    }
+  }
+
+  expect sizes.count(size => size > 4) > 10
 }
 
 test "a remedy that's offered really gives a plan" {
