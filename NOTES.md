@@ -22,11 +22,12 @@ None.
     held at the start.
 12. A tank that's left alone is never counted as room for the harvest.
 13. A name that I forgot to quote never silently approves another blend or leaves another tank alone.
+14. A wine isn't blended if a plan is found with just the rest of the blending.
 
 ## Other rules
 - An approved blend is a permission, in any proportions and for any two or more of its wines.
   Blending can't be undone, so the planner only blends when it finds no plan that keeps every wine
-  apart. It then tries to leave each wine out of its blend.
+  apart.
 - A blend has no least share. So 5 L of Syrah can turn a tank of Merlot into their blend, which may
   then join a blend that Merlot itself isn't approved for.
 - An approved blend is better than a late finish. A plan that blends is printed without saying

@@ -53,6 +53,12 @@ wine, or `"Cabernet" "Sauvignon"` for the two. The words may run on through a `#
 the amount of space between words are ignored. Only whole words count, and only names that the file
 has: `leave Cuve # 2, sold` leaves `Cuve` alone.
 
+## Blending
+
+Once a plan blends, the search is run again in full with less: with one wine taken out of one blend,
+with one wine left as it is while the other blended wines may go into any of their blends, and with
+no blends. That's repeated until none of them gives a plan, so a plan that blends takes longer.
+
 ## Leaving a tank alone
 
 Write one `leave` line for each of your own tanks that mustn't be touched. The other tanks and any
@@ -149,6 +155,8 @@ the program finds a plan, that it finishes, or that it never stops with an error
   there's no plan: the reasons, their figures and the closest attempt.
 - That the advice is printed with the right figures. On tiny cellars, they're read back from the
   sentence, and an exhaustive model has to have a plan with them.
+- That no plan is found with just the rest of a plan's blending. 300 crowded cellars are planned again
+  in each of the three ways under "Blending".
 - That the search finds a plan when there is one, and that it doesn't blend needlessly. These are
   compared with an exhaustive model, on tiny cellars. The search does miss a few plans, even there,
   and may then blend a wine that it didn't have to. It's also given larger cellars in which a few

@@ -1,4 +1,5 @@
 // Decides for one set of tanks: a plan that has passed the audit, or what blocked one.
+import parallel
 import ./approvals
 import ./audit { Plan }
 import ./blockers { Blocker }
@@ -40,10 +41,9 @@ pub fn decide(cellar: Cellar, effort: Int) -> Verdict {
   reasons = blockers.find(cellar, effort / 10)
   if not reasons.is_empty() { return :impossible(reasons) }
 
-  match search_blending_last(cellar, effort) {
-    :found(proposal) => :planned(finish(cellar, proposal.days, effort))
-    :stuck(closest) => look_for_remedy(cellar, closest, effort / 4)
-  }
+  verdict = verdict_on(cellar, search_blending_last(cellar, effort), effort)
+  :planned(plan) = verdict else return verdict
+  :planned(finish(cellar, plan.days.map(day => day.steps), effort))
 }
 
 // Only looks for a plan, and not for what blocked one. It's quicker than `decide`.
@@ -79,27 +79,52 @@ fn search_unless_blocked(cellar: Cellar, effort: Int) -> Proposal? {
   proposal
 }
 
-// If more wines than this go into blends, their retries share the effort of this many searches.
-const max_full_retries = 4
-
-// One wine's need for a blend is no reason to blend another. So for each wine that goes into a
-// blend, this looks for a plan with only the rest of the blending.
+// One wine's need for a blend is no reason to blend another. So this looks for a plan with only the
+// rest of the blending, until there's no wine that it can leave out.
 fn with_less_blending(
   cellar: Cellar,
   take days: List<List<Step>>,
   effort: Int,
 ) -> List<List<Step>> {
-  at_first = approvals.used_by(cellar, days)
-  effort_each = effort * max_full_retries / max(at_first.size, max_full_retries)
-  for approval in at_first {
-    used = approvals.used_by(cellar, days)
-    if not used.has(approval) { continue }
-    stricter = approvals.limited_to(cellar, used.filter(each => each != approval))
-    proposal = search_unless_blocked(stricter, effort_each) else continue
-    days = proposal.days
+  var used = approvals.used_by(cellar, days)
+  while first_with_plan(approvals.stricter_than(cellar, used), effort) is some((failures, found)) {
+    days = found
+
+    // The approvals that couldn't be left out go to the back, to be tried again after the others.
+    now = approvals.used_by(cellar, days)
+    used = Set.of(used[min(failures, used.size)..] + now).keys().filter(each => now.has(each))
   }
 
   days
+}
+
+// This many cellars are searched at the same time. It has no effect on the answer.
+const batch_size = 4
+
+// Returns the cellar's position too.
+fn first_with_plan(cellars: [Cellar], effort: Int) -> (Size, List<List<Step>>)? {
+  for first in 0..cellars.size by batch_size {
+    batch = cellars[first..].first_items(batch_size)
+    for at, found in parallel.map(batch, cellar => search_fully(cellar, effort)) {
+      if found is some(days) { return (first + at, days) }
+    }
+  }
+
+  none
+}
+
+// Tries as hard as `decide` would if these were the only blends in the file.
+fn search_fully(cellar: Cellar, effort: Int) -> List<List<Step>>? {
+  if not blockers.find(cellar, effort / 10).is_empty() { return none }
+  :planned(plan) = verdict_on(cellar, search.run(cellar, effort), effort) else return none
+  plan.days.map(day => day.steps)
+}
+
+fn verdict_on(cellar: Cellar, outcome: Outcome, effort: Int) -> Verdict {
+  match outcome {
+    :found(proposal) => :planned(audited(cellar, proposal.days))
+    :stuck(closest) => look_for_remedy(cellar, closest, effort / 4)
+  }
 }
 
 fn audited(cellar: Cellar, days: [List<Step>]) -> Plan {
@@ -122,7 +147,7 @@ fn look_for_remedy(cellar: Cellar, closest: [Contents], effort: Int) -> Verdict 
       return :not_found(closest, remedy)
     }
 
-    return :planned(finish(cellar, days, effort))
+    return :planned(audited(cellar, days))
   }
 
   :not_found(closest, none)
