@@ -810,3 +810,77 @@ test "words that are quoted, or begin in a comment, spell no longer name" with s
       """
   })
 }
+
+test "a seventh offer doesn't raise the bill" with scenarios {
+  with_tool(() => {
+    result = run_for_a_day("""
+      room 20000
+      tank A 5000 holds 5000 Merlot
+      hire H1 5000 from 2027-09-02 price 700
+      hire H2 10000 from 2027-09-02 price 900
+      hire H3 5000 from 2027-09-02 price 700
+      hire H4 10000 from 2027-09-02 price 1000
+      hire H5 5000 from 2027-09-02 price 600
+      hire H6 2500 from 2027-09-02 price 400
+      hire H7 5000 from 2027-09-02 price 800
+      """)
+    expect result.exit_code == 0
+    expect result.stdout == """
+      Hire H2, 10,000 L, from 2027-09-02 through the harvest, for 900.
+      Hire H4, 10,000 L, from 2027-09-02 through the harvest, for 1,000.
+      The hire comes to 1,900.
+      With more than six offers, a cheaper set may exist.
+
+      There's no work to do.
+
+      The cellar on harvest day, Friday 2027-09-03
+        Tank      Size    Level                Fill  Contents
+        A      5,000 L  5,000 L  [##########]  100%  Merlot
+        H2    10,000 L           [          ]        empty, ready for the harvest
+        H4    10,000 L           [          ]        empty, ready for the harvest
+        Room for the harvest: 20,000 L, with 20,000 L needed
+
+      Where every liter went
+        Wine    At the start  Sediment  Blending  At the end
+        Merlot       5,000 L                         5,000 L
+        Total        5,000 L                         5,000 L
+
+      """
+  })
+}
+
+test "with seven offers, the bill is no more than with one of them alone" with scenarios {
+  with_tool(() => {
+    result = run_for_a_day("""
+      room 20000
+      tank A 5000 holds 5000 Merlot
+      hire H1 2500 from 2027-09-02 price 400
+      hire H2 20000 from 2027-09-02 price 1500
+      hire H3 5000 from 2027-09-02 price 700
+      hire H4 5000 from 2027-09-02 price 600
+      hire H5 5000 from 2027-09-02 price 700
+      hire H6 5000 from 2027-09-02 price 800
+      hire H7 20000 from 2027-09-02 price 1200
+      """)
+    expect result.exit_code == 0
+    expect result.stdout == """
+      Hire H7, 20,000 L, from 2027-09-02 through the harvest, for 1,200.
+      The hire comes to 1,200.
+      With more than six offers, a cheaper set may exist.
+
+      There's no work to do.
+
+      The cellar on harvest day, Friday 2027-09-03
+        Tank      Size    Level                Fill  Contents
+        A      5,000 L  5,000 L  [##########]  100%  Merlot
+        H7    20,000 L           [          ]        empty, ready for the harvest
+        Room for the harvest: 20,000 L, with 20,000 L needed
+
+      Where every liter went
+        Wine    At the start  Sediment  Blending  At the end
+        Merlot       5,000 L                         5,000 L
+        Total        5,000 L                         5,000 L
+
+      """
+  })
+}
