@@ -1,3 +1,4 @@
+import random
 import ./cellar { Contents, Hire, Liters, Tank }
 import ./model
 import ./planted { tight_cellar }
@@ -107,6 +108,55 @@ test "with more than six offers, there's no plan with one of the tanks left out"
   }
 
   expect [0, 1, 2].all(size => sizes.count(each => each == size) >= 5)
+}
+
+// The effort at which the search of a tight cellar is uneven, as it is in a large one.
+const low_effort = 30_000
+
+// It has a plan that hires nothing, though the search often misses that.
+fn tight_cellar_with_offers(seed: Int, count: Size) -> Cellar {
+  var rng = random.stream(seed, 1), cellar = tight_cellar(seed, 6 + seed % 5)
+  days = cellar.workdays.size
+  cellar.offers = List.filled_by(count, number => {
+    from = rng.between(1, days)
+    until: Int? = if rng.chance(0.5) { rng.between(from, days) } else { none }
+    terms = hire(from, until, rng.below(10))
+    Tank { name: "H{number}", capacity: 100 << rng.below(8), minimum: 0, hire: terms }
+  })
+
+  cellar
+}
+
+// Even a free tank counts for more than hiring nothing.
+fn bill(cellar: Cellar, effort: Int) -> (Int, Bool)? {
+  :planned(choice) = decide(cellar, effort) else return none
+  hires = choice.cellar.tanks.filter_map(tank => tank.hire)
+  (hires.sum(terms => Int(terms.price)), not hires.is_empty())
+}
+
+test "the bill is never more than with just the first six offers, or any one alone" {
+  set_time_limit(120s)
+  is_tiny = each(true, false)
+  var compared = 0
+  for seed in 0..100 {
+    count = 7 + seed % 3
+    cellar = if is_tiny {
+      tiny_cellar_with_offers(seed, most_tanks: 2, offers: count)
+    } else {
+      tight_cellar_with_offers(seed, count)
+    }
+
+    if planner.decide(cellar, low_effort) is :planned(_) { continue }
+    paid = bill(cellar, low_effort)
+    singles = cellar.offers.map(offer => List.filled(1, offer))
+    for offers in singles + [copy cellar.offers.first_items(6)] {
+      other = bill(Cellar { ..cellar, offers }, low_effort) else continue
+      expect (seed, paid is some(sum) and sum <= other) == (seed, true)
+      compared += 1
+    }
+  }
+
+  expect compared > 50
 }
 
 test "a tank that the plan has no use for isn't hired" {

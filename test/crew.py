@@ -123,7 +123,8 @@ class Crew:
             self.hired.append(name)
             self.bill += price
         total = f"The hire comes to {self.bill:,}." if wanted else "No tank needs to be hired."
-        expect(lines, wanted + [total])
+        warning = ["With more than six offers, a cheaper set may exist."]
+        expect(lines, wanted + [total] + (warning if wanted and len(self.offers) > 6 else []))
 
     def send_back(self, date):
         for tank in list(self.tanks.values()):

@@ -95,6 +95,17 @@ def check(seed):
         raise
 
 
+# Each offer gives 100 L of room. The crew expects a warning if any of more than six is hired.
+def check_warning(offer_count, room):
+    lines = ["start 2027-09-02", "harvest 2027-09-03", "min-fill 95%", "pump 1", "washes 1",
+             f"room {room}", "tank A 100"]
+    lines += [f"hire H{number} 100 from 2027-09-02 price 0" for number in range(offer_count)]
+    crew.Crew("\n".join(lines)).follow(run(lines).stdout)
+
+
+for offer_count, room in itertools.product([6, 7], [100, 200]):
+    check_warning(offer_count, room)
+
 with concurrent.futures.ThreadPoolExecutor(4) as pool:
     results = list(pool.map(check, range(150)))
 seen = collections.Counter(case for cases in results for case in cases)
