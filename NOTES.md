@@ -23,6 +23,7 @@ None.
 12. A tank that's left alone is never counted as room for the harvest.
 13. A name that I forgot to quote never silently approves another blend or leaves another tank alone.
 14. A wine isn't blended if a plan is found with just the rest of the blending.
+15. I never pay more than with just my first six offers, or any one alone.
 
 ## Other rules
 - An approved blend is a permission, in any proportions and for any two or more of its wines.
@@ -62,8 +63,6 @@ None.
 - Nothing is hired if a plan is found without, even one that blends. Otherwise the cheapest set of
   offers with a plan is taken, before less blending or pumping. Ties go to fewer tanks, and then to
   the set with the earliest line that the other lacks.
-- With more than six offers, the set needn't be the cheapest, but no plan was found with one of its
-  tanks left out.
 - A tank that no order names and the harvest doesn't need is never hired.
 - A plan that hires nothing is printed under "No tank needs to be hired.", even if it was only found
   because offers were listed.

@@ -80,9 +80,15 @@ begins with the cheapest set of offers for which a plan is found:
     Hire H1, 5,000 L, from 2027-09-03 until 2027-09-04, for 400.
     The hire comes to 400.
 
-Ties go to fewer tanks, and then to earlier lines. With more than six offers, the set needn't be the
-cheapest, but no plan was found with one of its tanks left out. The map shows the hired tanks that
-stay.
+Ties go to fewer tanks, and then to earlier lines. The map shows the hired tanks that stay.
+
+With more than six offers, the set needn't be the cheapest, and a tie may go either way. No plan was
+found with one of its tanks left out. If the file gets a plan with only its first six offers, or with
+any one offer alone, it gets a plan that costs no more. A cheaper pair or larger set with a later
+offer in it may be missed, so list the likeliest offers first. If anything is hired, the total is
+followed by:
+
+    With more than six offers, a cheaper set may exist.
 
 ## When there's no plan
 

@@ -23,7 +23,7 @@ pub type Decision =
   | not_found(closest: List<Contents>, remedy: Remedy?, extra_tank: Liters?)
 
 // With more offers than this, there are too many sets to try them all.
-const most_to_compare = 6
+pub const most_to_compare = 6
 
 pub fn decide(cellar: Cellar, effort: Int) -> Decision {
   claim if result is :planned(choice) { choice.is_for(cellar) }
@@ -45,20 +45,21 @@ pub fn decide(cellar: Cellar, effort: Int) -> Decision {
   alone = planner.decide(own, effort)
   if alone is :planned(plan) { return :planned(Choice { taken: [], cellar: own, plan }) }
 
+  must_hire = alone is :impossible(_)
   all = cellar.offer_ids()
   hired = cellar.hiring(all)
   with_all = if all.is_empty() { copy alone } else { planner.decide(hired, effort) }
   match with_all {
     :planned(plan) => {
       whole = without_idle_tanks(cellar, Choice { taken: all, cellar: hired, plan })
-      :planned(best_choice(cellar, whole, effort) else whole)
+      :planned(best_choice(cellar, whole, must_hire, effort) else whole)
     }
     :impossible(reasons) => {
       proof more_tanks.all_offers_are_as_good_as_some(cellar, hired)
       :impossible(reasons, extra_tank.find(cellar, effort))
     }
     :not_found(closest, remedy) => {
-      if best_choice(cellar, none, effort) is some(choice) { return :planned(choice) }
+      if best_choice(cellar, none, must_hire, effort) is some(choice) { return :planned(choice) }
       if remedy is not none { return :not_found(closest, remedy, none) }
       if alone is :not_found(_, some(other)) { return :not_found(closest, other, none) }
       :not_found(closest, none, extra_tank.find(cellar, effort))
@@ -67,31 +68,69 @@ pub fn decide(cellar: Cellar, effort: Int) -> Decision {
 }
 
 // `whole` is what the search found when it was given every offer.
-fn best_choice(cellar: Cellar, whole: Choice?, effort: Int) -> Choice? {
+fn best_choice(cellar: Cellar, whole: Choice?, must_hire: Bool, effort: Int) -> Choice? {
   proved require if whole is some(choice) { choice.is_for(cellar) }
   claim if result is some(choice) { choice.is_for(cellar) }
 
-  if cellar.offers.size <= most_to_compare {
-    cheapest(cellar, effort)
+  all = cellar.offer_ids()
+  if all.size <= most_to_compare { return cheapest(cellar, all, whole, effort) }
+
+  first = all[..most_to_compare]
+  var best = better(
+    cellar,
+    whole.map(choice => lean(cellar, choice, effort)),
+    cheapest(cellar, first, given_just(cellar, first, effort), effort),
+  )
+
+  // Even a dear offer may lead the search to a plan that hires nothing, if there can be one.
+  worth_trying = all.filter(offer => {
+    at_best: List<Size> = if must_hire { [offer] } else { [] }
+    best is not some(choice) or is_preferred(cellar, at_best, choice.taken)
+  })
+
+  for single in parallel.map(worth_trying, offer => given_just(cellar, [offer], effort)) {
+    best = better(cellar, best, single)
+  }
+
+  best
+}
+
+// What `whole` would be, if the file had only these offers.
+fn given_just(cellar: Cellar, offers: [Size], effort: Int) -> Choice? {
+  claim if result is some(choice) { choice.is_for(cellar) }
+
+  hired = cellar.hiring(offers)
+  :planned(plan) = planner.decide(hired, effort) else return none
+  without_idle_tanks(cellar, Choice { taken: offers, cellar: hired, plan })
+}
+
+fn better(cellar: Cellar, take best: Choice?, take other: Choice?) -> Choice? {
+  kept = best else return other
+  if other is some(choice) and is_preferred(cellar, choice.taken, kept.taken) {
+    other
   } else {
-    lean(cellar, whole, effort)
+    best
   }
 }
 
-// Tries each set but the empty one and the whole. The search may miss a plan with many tanks and
-// find one with few, so one set's failure says nothing about another.
-fn cheapest(cellar: Cellar, effort: Int) -> Choice? {
-  var sets: List<List<Size>> = [[]]
-  for offer in cellar.offer_ids() { sets.append(sets.map(set => set + [offer])) }
-  sets.retain(set => 0 < set.size < cellar.offers.size)
-  first_with_plan(cellar, sets.sorted_by(set => (price(cellar, set), set.size, copy set)), effort)
+// A free tank is still one to spare.
+fn is_preferred(cellar: Cellar, set: [Size], other: [Size]) -> Bool {
+  price(cellar, set) < price(cellar, other)
+    or (set.size < other.size and set.all(offer => other.has(offer)))
 }
 
-// Leaves out one tank at a time, the dearest first, until none can be. If the search got lost among
-// all the offers, it may still find a plan with one.
-fn lean(cellar: Cellar, whole: Choice?, effort: Int) -> Choice? {
-  singles = dearest_first(cellar, cellar.offer_ids()).reversed().map(offer => List.filled(1, offer))
-  var choice = try (whole else first_with_plan(cellar, singles, effort))
+// Tries each set of these offers but the empty one and the whole. The search may miss a plan with
+// many tanks and find one with few, so one set's failure says nothing about another.
+fn cheapest(cellar: Cellar, offers: [Size], whole: Choice?, effort: Int) -> Choice? {
+  var sets: List<List<Size>> = [[]]
+  for offer in offers { sets.append(sets.map(set => set + [offer])) }
+  sets.retain(set => 0 < set.size < offers.size)
+  sets.sort_by(set => (price(cellar, set), set.size, copy set))
+  first_with_plan(cellar, sets, effort) else whole
+}
+
+// Leaves out one tank at a time, the dearest first, until none can be.
+fn lean(cellar: Cellar, take choice: Choice, effort: Int) -> Choice {
   while choice.taken.size > 1 {
     sets =
       dearest_first(cellar, choice.taken).map(offer => choice.taken.filter(each => each != offer))

@@ -115,7 +115,7 @@ const low_effort = 30_000
 
 // It has a plan that hires nothing, though the search often misses that.
 fn tight_cellar_with_offers(seed: Int, count: Size) -> Cellar {
-  var rng = random.stream(seed, 1), cellar = tight_cellar(seed, 6 + seed % 5)
+  var rng = random.stream(seed, 1), cellar = tight_cellar(seed, 9 + seed % 5)
   days = cellar.workdays.size
   cellar.offers = List.filled_by(count, number => {
     from = rng.between(1, days)
@@ -138,7 +138,7 @@ test "the bill is never more than with just the first six offers, or any one alo
   set_time_limit(120s)
   is_tiny = each(true, false)
   var compared = 0
-  for seed in 0..100 {
+  for seed in 0..400 {
     count = 7 + seed % 3
     cellar = if is_tiny {
       tiny_cellar_with_offers(seed, most_tanks: 2, offers: count)

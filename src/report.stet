@@ -3,6 +3,7 @@ import time
 import unicode
 import ./audit { Plan }
 import ./cellar { Cellar, Contents, Tank, TankId, WineId }
+import ./hiring { most_to_compare }
 import ./steps { Pump, Step }
 
 pub fn liters(amount: Int) -> Text { "{amount.with_commas()} L" }
@@ -47,14 +48,19 @@ pub fn plan(cellar: Cellar, plan: Plan) -> Text {
 }
 
 fn hires(cellar: Cellar) -> Text {
-  lines = cellar.tanks.filter_map(tank => {
+  var lines = cellar.tanks.filter_map(tank => {
     hire = try tank.hire
     end = if hire.until is some(until) { "until {until}" } else { "through the harvest" }
     "Hire {tank.name}, {liters(tank.capacity)}, from {hire.from} {end}, for {hire.price.with_commas()}.\n"
   })
 
   if lines.is_empty() { return "No tank needs to be hired.\n" }
-  lines.join("") + "The hire comes to {cellar.tanks.sum(tank => tank.price()).with_commas()}.\n"
+  lines.push("The hire comes to {cellar.tanks.sum(tank => tank.price()).with_commas()}.\n")
+  if cellar.offers.size > most_to_compare {
+    lines.push("With more than six offers, a cheaper set may exist.\n")
+  }
+
+  lines.join("")
 }
 
 fn Walk.work_order(edit self, date: time.Date, day: [Step]) -> Text {
