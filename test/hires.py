@@ -106,6 +106,37 @@ def check_warning(offer_count, room):
 for offer_count, room in itertools.product([6, 7], [100, 200]):
     check_warning(offer_count, room)
 
+
+# The search misses this cellar's plan, until an offer happens to lead it there.
+NEEDS_NO_HIRE = """\
+start 2027-09-01
+harvest 2027-09-03
+min-fill 95%
+room 17000
+pump 6000
+washes 4
+tank T0 4000 min-fill 20% dirty
+tank T1 3000 min-fill 85% holds 2600 Merlot
+rack T1 loss 0
+tank T2 6000 holds 4400 Syrah
+tank T3 10000 min-fill 30% holds 3400 Syrah
+rack T3 loss 0
+tank T4 1000 holds 1000 Merlot
+rack T4 loss 50
+tank T5 5000 min-fill 85% dirty
+tank T6 10000 holds 10000 Syrah
+""".splitlines()
+
+
+def check_nothing_hired(offers):
+    output = run(NEEDS_NO_HIRE + offers).stdout
+    crew.expect(output.splitlines()[0], "No tank needs to be hired.")
+    crew.Crew("\n".join(NEEDS_NO_HIRE + offers)).follow(output)
+
+
+check_nothing_hired(["hire H0 5000 min-fill 0% from 2027-09-02 until 2027-09-02 price 400",
+                     "hire H1 100 min-fill 0% from 2027-09-02 until 2027-09-02 price 500"])
+
 with concurrent.futures.ThreadPoolExecutor(4) as pool:
     results = list(pool.map(check, range(150)))
 seen = collections.Counter(case for cases in results for case in cases)
