@@ -113,18 +113,18 @@ test "with more than six offers, there's no plan with one of the tanks left out"
 // The effort at which the search of a tight cellar is uneven, as it is in a large one.
 const low_effort = 30_000
 
-// It has a plan that hires nothing, though the search often misses that.
-fn tight_cellar_with_offers(seed: Int, count: Size) -> Cellar {
-  var rng = random.stream(seed, 1), cellar = tight_cellar(seed, 9 + seed % 5)
+// Many of the offers are of little use, and only change the course of the search.
+fn with_offers(cellar: Cellar, seed: Int, count: Size) -> Cellar {
+  var rng = random.stream(seed, 1)
   days = cellar.workdays.size
-  cellar.offers = List.filled_by(count, number => {
-    from = rng.between(1, days)
-    until: Int? = if rng.chance(0.5) { rng.between(from, days) } else { none }
-    terms = hire(from, until, rng.below(10))
-    Tank { name: "H{number}", capacity: 100 << rng.below(8), minimum: 0, hire: terms }
+  offers = List.filled_by(count, number => {
+    from = if rng.chance(0.5) { days } else { rng.between(1, days) }
+    until: Int? = if rng.chance(0.8) { rng.between(from, days) } else { none }
+    (capacity, terms) = (100 << rng.below(9), hire(from, until, rng.below(10)))
+    Tank { name: "H{number}", capacity, minimum: capacity * rng.below(2), hire: terms }
   })
 
-  cellar
+  Cellar { ..cellar, offers }
 }
 
 // Even a free tank counts for more than hiring nothing.
@@ -139,11 +139,11 @@ test "the bill is never more than with just the first six offers, or any one alo
   is_tiny = each(true, false)
   var compared = 0
   for seed in 0..400 {
-    count = 7 + seed % 3
+    count = 2 + seed % 8
     cellar = if is_tiny {
       tiny_cellar_with_offers(seed, most_tanks: 2, offers: count)
     } else {
-      tight_cellar_with_offers(seed, count)
+      with_offers(tight_cellar(seed, 9 + seed % 5), seed, count)
     }
 
     if planner.decide(cellar, low_effort) is :planned(_) { continue }
@@ -157,6 +157,41 @@ test "the bill is never more than with just the first six offers, or any one alo
   }
 
   expect compared > 50
+}
+
+// Whether the crew could keep every rule if it skipped the orders that name these hired tanks, and
+// they weren't room for the harvest.
+fn can_do_without(cellar: Cellar, plan: Plan, hired: [TankId]) -> Bool {
+  var without = copy cellar
+  for id in hired { without.tanks[id].hire = hire(1, 1) }
+  days = plan.days.map(day => day.steps.filter(step => step.tanks().all(id => not hired.has(id))))
+  _ = audit.check(without, days) catch _ { return false }
+  true
+}
+
+test "no tank is paid for that the plan, or the one found with every offer, can do without" {
+  set_time_limit(120s)
+  var free = 0, paid = 0
+  missed = List
+    .filled_by(400, seed => tight_cellar(seed, 9 + seed % 5))
+    .filter(own => planner.decide(own, low_effort) is not :planned(_))
+  for seed in 0..500 {
+    cellar = with_offers(missed[seed % missed.size], seed, 1 + seed % 3)
+    whole = cellar.hiring(cellar.offer_ids())
+    :planned(plan) = planner.decide(whole, low_effort) else continue
+    :planned(choice) = decide(cellar, low_effort) else panic("a plan was found with every offer")
+    if can_do_without(whole, plan, whole.tank_ids()[cellar.tanks.size..]) {
+      expect (seed, choice.taken.size) == (seed, 0)
+      free += 1
+    }
+
+    for id in choice.cellar.tank_ids()[cellar.tanks.size..] {
+      expect (seed, can_do_without(choice.cellar, choice.plan, [id])) == (seed, false)
+      paid += 1
+    }
+  }
+
+  expect free > 10 and paid > 10
 }
 
 test "a tank that the plan has no use for isn't hired" {
