@@ -23,7 +23,8 @@ None.
 12. A tank that's left alone is never counted as room for the harvest.
 13. A name that I forgot to quote never silently approves another blend or leaves another tank alone.
 14. A wine isn't blended if a plan is found with just the rest of the blending.
-15. I never pay more than with just my first six offers, or any one alone.
+15. I pay nothing if a plan was found that hires nothing, and never more than with just my first six
+    offers, or any one alone.
 
 ## Other rules
 - An approved blend is a permission, in any proportions and for any two or more of its wines.
@@ -63,7 +64,7 @@ None.
 - Nothing is hired if a plan is found without, even one that blends. Otherwise the cheapest set of
   offers with a plan is taken, before less blending or pumping. Ties go to fewer tanks, and then to
   the set with the earliest line that the other lacks.
-- A tank that no order names and the harvest doesn't need is never hired.
+- A tank is never hired if the plan keeps every rule with that tank and its orders struck out.
 - A plan that hires nothing is printed under "No tank needs to be hired.", even if it was only found
   because offers were listed.
 - If an offer has a tank's name, the mistake is in the offer's line, whichever comes first. Racking an

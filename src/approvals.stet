@@ -1,14 +1,15 @@
 // Finds which of the approved blending a plan uses, so that it can be planned again with less.
+import ./audit { Plan }
 import ./cellar { Blend, Cellar, WineId }
-import ./steps { Step }
+import ./steps
 
 // Permission for one wine to go into one blend.
 pub data Approval { part: WineId, mix: WineId }
 
-pub fn used_by(cellar: Cellar, days: [List<Step>]) -> List<Approval> {
+pub fn used_by(cellar: Cellar, plan: Plan) -> List<Approval> {
   var contents = copy cellar.start, used = Set<Approval>()
-  for day in days {
-    for step in day {
+  for day in plan.days {
+    for step in day.steps {
       if step is :pump(pump) and pump.blend is some(mix) {
         for id in [pump.source, pump.target] {
           if contents[id].wine() is some(part) and part != mix { used.add(Approval { part, mix }) }

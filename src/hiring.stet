@@ -7,6 +7,7 @@ import ./extra_tank
 import ./planner { Remedy }
 import ./proofs/more_tanks
 import ./steps { Pump, Step }
+import ./timetable
 
 // `cellar` has the offers that are taken among its tanks.
 pub data Choice { taken: List<Size>, cellar: Cellar, plan: Plan }
@@ -43,7 +44,9 @@ pub fn decide(cellar: Cellar, effort: Int) -> Decision {
 
   own = cellar.hiring([])
   alone = planner.decide(own, effort)
-  if alone is :planned(plan) { return :planned(Choice { taken: [], cellar: own, plan }) }
+  if alone is :planned(plan) {
+    return :planned(trimmed(cellar, Choice { taken: [], cellar: own, plan }, effort))
+  }
 
   must_hire = alone is :impossible(_)
   all = cellar.offer_ids()
@@ -51,7 +54,7 @@ pub fn decide(cellar: Cellar, effort: Int) -> Decision {
   with_all = if all.is_empty() { copy alone } else { planner.decide(hired, effort) }
   match with_all {
     :planned(plan) => {
-      whole = without_idle_tanks(cellar, Choice { taken: all, cellar: hired, plan })
+      whole = trimmed(cellar, Choice { taken: all, cellar: hired, plan }, effort)
       :planned(best_choice(cellar, whole, must_hire, effort) else whole)
     }
     :impossible(reasons) => {
@@ -73,14 +76,15 @@ fn best_choice(cellar: Cellar, whole: Choice?, must_hire: Bool, effort: Int) -> 
   claim if result is some(choice) { choice.is_for(cellar) }
 
   all = cellar.offer_ids()
-  if all.size <= most_to_compare { return cheapest(cellar, all, whole, effort) }
+  if all.size <= 1 { return whole }
 
-  first = all[..most_to_compare]
-  var best = better(
-    cellar,
-    whole.map(choice => lean(cellar, choice, effort)),
-    cheapest(cellar, first, given_just(cellar, first, effort), effort),
-  )
+  var best = if all.size <= most_to_compare {
+    cheapest(cellar, all, whole, effort)
+  } else {
+    first = all[..most_to_compare]
+    of_first = cheapest(cellar, first, given_just(cellar, first, effort), effort)
+    better(cellar, whole.map(choice => lean(cellar, choice, effort)), of_first)
+  }
 
   // Even a dear offer may lead the search to a plan that hires nothing, if there can be one.
   worth_trying = all.filter(offer => {
@@ -101,7 +105,7 @@ fn given_just(cellar: Cellar, offers: [Size], effort: Int) -> Choice? {
 
   hired = cellar.hiring(offers)
   :planned(plan) = planner.decide(hired, effort) else return none
-  without_idle_tanks(cellar, Choice { taken: offers, cellar: hired, plan })
+  trimmed(cellar, Choice { taken: offers, cellar: hired, plan }, effort)
 }
 
 fn better(cellar: Cellar, take best: Choice?, take other: Choice?) -> Choice? {
@@ -113,8 +117,13 @@ fn better(cellar: Cellar, take best: Choice?, take other: Choice?) -> Choice? {
   }
 }
 
-// A free tank is still one to spare.
+fn rank(cellar: Cellar, set: [Size]) -> (Int, Size, List<Size>) {
+  (price(cellar, set), set.size, set)
+}
+
+// With many offers, a tie only goes to `set` if that shows that `other` has a free tank to spare.
 fn is_preferred(cellar: Cellar, set: [Size], other: [Size]) -> Bool {
+  if cellar.offers.size <= most_to_compare { return rank(cellar, set) < rank(cellar, other) }
   price(cellar, set) < price(cellar, other)
     or (set.size < other.size and set.all(offer => other.has(offer)))
 }
@@ -125,8 +134,8 @@ fn cheapest(cellar: Cellar, offers: [Size], whole: Choice?, effort: Int) -> Choi
   var sets: List<List<Size>> = [[]]
   for offer in offers { sets.append(sets.map(set => set + [offer])) }
   sets.retain(set => 0 < set.size < offers.size)
-  sets.sort_by(set => (price(cellar, set), set.size, copy set))
-  first_with_plan(cellar, sets, effort) else whole
+  sets.sort_by(set => rank(cellar, set))
+  better(cellar, first_with_plan(cellar, sets, effort), whole)
 }
 
 // Leaves out one tank at a time, the dearest first, until none can be.
@@ -157,33 +166,62 @@ fn first_with_plan(cellar: Cellar, sets: [List<Size>], effort: Int) -> Choice? {
   for batch in sets.chunks(batch_size) {
     proposals = parallel.map(batch, set => planner.propose(cellar.hiring(set), effort_each))
     for at, taken in batch {
-      days = proposals[at] else continue
-      hired = cellar.hiring(taken)
-      plan = planner.finish(hired, days, effort)
-      return without_idle_tanks(cellar, Choice { taken, cellar: hired, plan })
+      plan = proposals[at] else continue
+      return trimmed(cellar, Choice { taken, cellar: cellar.hiring(taken), plan }, effort)
     }
   }
 
   none
 }
 
-// A tank that no order names and the harvest doesn't need isn't paid for, even if the search would
-// have missed the plan without it.
+// Leaves out the blending and the tanks that it can. Price comes first, so a plan with less
+// blending is passed over if it needs a tank that an earlier one didn't.
+fn trimmed(cellar: Cellar, take choice: Choice, effort: Int) -> Choice {
+  claim if (old choice).is_for(cellar) { result.is_for(cellar) }
+
+  loop {
+    var best = without_idle_tanks(cellar, choice)
+    for plan in planner.with_less_blending(choice.cellar, choice.plan, effort) {
+      other = without_idle_tanks(cellar, Choice { ..choice, plan })
+      if not is_preferred(cellar, best.taken, other.taken) { best = other }
+    }
+
+    if best.taken == choice.taken { return best }
+    choice = best  // With fewer tanks, the search may find less blending that it missed before.
+  }
+}
+
+// A tank isn't paid for if the plan keeps the rules with that tank and its orders struck out, even
+// if the search would have missed the plan without it.
 fn without_idle_tanks(cellar: Cellar, take choice: Choice) -> Choice {
   claim if (old choice).is_for(cellar) { result.is_for(cellar) }
 
   for offer in dearest_first(cellar, choice.taken) {
     tank = cellar.tanks.size + choice.taken.count(each => each < offer)
-    if choice.plan.days.any(day => day.steps.any(step => step.tanks().has(tank))) { continue }
-
     taken = choice.taken.filter(each => each != offer)
-    days = choice.plan.days.map(day => day.steps.map(step => renumbered(step, tank)))
     hired = cellar.hiring(taken)
-    plan = audit.check(hired, days) catch _ { continue }
+    plan = without_tank(hired, choice.plan, tank) else continue
     choice = Choice { taken, cellar: hired, plan }
   }
 
   choice
+}
+
+// `smaller` is the plan's cellar without that tank.
+fn without_tank(smaller: Cellar, plan: Plan, tank: TankId) -> Plan? {
+  claim if result is some(rest) { rest.is_for(smaller) }
+
+  days = plan.days.map(day => {
+    day.steps.filter(step => not step.tanks().has(tank)).map(step => renumbered(step, tank))
+  })
+
+  rest = audit.check(smaller, days) catch _ { return none }
+  if not plan.days.any(day => day.steps.has(:wash(tank))) { return rest }
+
+  // The tank's wash is now spare, so it may go to another.
+  jobs = days.filter(day => not day.is_empty())
+  washed = timetable.lay_out_and_wash(smaller, jobs, rest.end) else return rest
+  planner.audited(smaller, washed)
 }
 
 fn renumbered(step: Step, removed: TankId) -> Step {

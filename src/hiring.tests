@@ -113,6 +113,12 @@ test "with more than six offers, there's no plan with one of the tanks left out"
 // The effort at which the search of a tight cellar is uneven, as it is in a large one.
 const low_effort = 30_000
 
+// Each has a plan that hires nothing, but the search misses it.
+fn missed_cellars() -> List<Cellar> {
+  cellars = List.filled_by(1500, seed => tight_cellar(seed, 6 + seed % 5))
+  cellars.filter(own => planner.decide(own, low_effort) is not :planned(_))
+}
+
 // Many of the offers are of little use, and only change the course of the search.
 fn with_offers(cellar: Cellar, seed: Int, count: Size) -> Cellar {
   var rng = random.stream(seed, 1)
@@ -136,6 +142,7 @@ fn bill(cellar: Cellar, effort: Int) -> (Int, Bool)? {
 
 test "the bill is never more than with just the first six offers, or any one alone" {
   set_time_limit(120s)
+  missed = missed_cellars()
   is_tiny = each(true, false)
   var compared = 0
   for seed in 0..400 {
@@ -143,7 +150,7 @@ test "the bill is never more than with just the first six offers, or any one alo
     cellar = if is_tiny {
       tiny_cellar_with_offers(seed, most_tanks: 2, offers: count)
     } else {
-      with_offers(tight_cellar(seed, 9 + seed % 5), seed, count)
+      with_offers(missed[seed % missed.size], seed, count)
     }
 
     if planner.decide(cellar, low_effort) is :planned(_) { continue }
@@ -172,10 +179,8 @@ fn can_do_without(cellar: Cellar, plan: Plan, hired: [TankId]) -> Bool {
 test "no tank is paid for that the plan, or the one found with every offer, can do without" {
   set_time_limit(120s)
   var free = 0, paid = 0
-  missed = List
-    .filled_by(400, seed => tight_cellar(seed, 9 + seed % 5))
-    .filter(own => planner.decide(own, low_effort) is not :planned(_))
-  for seed in 0..500 {
+  missed = missed_cellars()
+  for seed in 0..1500 {
     cellar = with_offers(missed[seed % missed.size], seed, 1 + seed % 3)
     whole = cellar.hiring(cellar.offer_ids())
     :planned(plan) = planner.decide(whole, low_effort) else continue
@@ -207,6 +212,33 @@ test "a tank that the plan has no use for isn't hired" {
   ])
   expect without_idle_tanks(cellar, Choice { taken: all, cellar: cellar.hiring(all), plan }).taken
     == [1, 3]
+}
+
+test "a tank that only takes wine and gives it back isn't hired, and its wash goes to another" {
+  cellar = Cellar {
+    ..cellar_of([(1000, :filled(merlot, 1000)), (500, :dirty(none))]),
+    workdays: [samples.september(1)],
+    washes_per_day: 1,
+    offers: [Tank { name: "H", capacity: 150, minimum: 0, hire: hire(1, 1, 400) }],
+  }
+
+  hired = cellar.hiring([0])
+  plan = audit.check(hired, [[pump(0, 2, 150), pump(2, 0, 150), :wash(2)]])
+  choice = without_idle_tanks(cellar, Choice { taken: [0], cellar: hired, plan })
+  expect choice.taken == [] and choice.plan.days.map(day => day.steps) == [[:wash(1)]]
+}
+
+test "a plan that hires nothing isn't given up for one that hires and blends less" {
+  cellar = Cellar {
+    ..cellar_of([(1000, :filled(merlot, 600)), (400, :filled(samples.syrah, 400))]),
+    offers: [Tank { name: "H", capacity: 600, minimum: 0, hire: hire(1, none, each(0, 400)) }],
+  }
+
+  hired = cellar.hiring([0])
+  blend = Step.pump(Pump { source: 1, target: 0, liters: 400, blend: samples.house_red })
+  plan = audit.check(hired, [[blend]])
+  expect planner.with_less_blending(hired, plan, test_effort).size == 1
+  expect trimmed(cellar, Choice { taken: [0], cellar: hired, plan }, test_effort).taken == []
 }
 
 test "a plan that hires nothing is printed, even if it was only found because of an offer" {

@@ -33,6 +33,7 @@ pub fn Remedy.applied_to(self, cellar: Cellar) -> Cellar {
 // This is a few seconds of searching. A large cellar has more moves, and needs more of them.
 pub fn usual_effort(cellar: Cellar) -> Int { 200_000_000 + 5_000 * cellar.tanks.size.pow(2) }
 
+// A plan may blend more than it has to, until it's been through `with_less_blending`.
 pub fn decide(cellar: Cellar, effort: Int) -> Verdict {
   claim if result is :planned(plan) { plan.is_for(cellar) }
   claim if result is :impossible(reasons) { not audit.has_plan(cellar) and not reasons.is_empty() }
@@ -41,26 +42,16 @@ pub fn decide(cellar: Cellar, effort: Int) -> Verdict {
   reasons = blockers.find(cellar, effort / 10)
   if not reasons.is_empty() { return :impossible(reasons) }
 
-  verdict = verdict_on(cellar, search_blending_last(cellar, effort), effort)
-  :planned(plan) = verdict else return verdict
-  :planned(finish(cellar, plan.days.map(day => day.steps), effort))
+  verdict_on(cellar, search_blending_last(cellar, effort), effort)
 }
 
 // Only looks for a plan, and not for what blocked one. It's quicker than `decide`.
-pub fn propose(cellar: Cellar, effort: Int) -> List<List<Step>>? {
-  claim if result is not none { audit.has_plan(cellar) }
+pub fn propose(cellar: Cellar, effort: Int) -> Plan? {
+  claim if result is some(plan) { plan.is_for(cellar) }
 
   if not blockers.find(cellar, effort / 10).is_empty() { return none }
   :found(proposal) = search_blending_last(cellar, effort) else return none
-  _ = audited(cellar, proposal.days)
-  proposal.days
-}
-
-// Makes a plan of what the search proposed.
-pub fn finish(cellar: Cellar, days: [List<Step>], effort: Int) -> Plan {
-  claim result.is_for(cellar)
-
-  audited(cellar, with_less_blending(cellar, days, effort))
+  audited(cellar, proposal.days)
 }
 
 // Blending can't be undone, so it's only tried when the wines can't be kept apart.
@@ -80,22 +71,22 @@ fn search_unless_blocked(cellar: Cellar, effort: Int) -> Proposal? {
 }
 
 // One wine's need for a blend is no reason to blend another. So this looks for a plan with only the
-// rest of the blending, until there's no wine that it can leave out.
-fn with_less_blending(
-  cellar: Cellar,
-  take days: List<List<Step>>,
-  effort: Int,
-) -> List<List<Step>> {
-  var used = approvals.used_by(cellar, days)
-  while first_with_plan(approvals.stricter_than(cellar, used), effort) is some((failures, found)) {
-    days = found
+// rest of the blending, until there's no wine that it can leave out. It returns each one that it
+// finds, so the last blends least.
+pub fn with_less_blending(cellar: Cellar, first: Plan, effort: Int) -> List<Plan> {
+  claim every plan in result { plan.is_for(cellar) }
+
+  var used = approvals.used_by(cellar, first), plans = List<Plan>()
+  while first_with_plan(approvals.stricter_than(cellar, used), effort) is some((failures, days)) {
+    plan = audited(cellar, days)
 
     // The approvals that couldn't be left out go to the back, to be tried again after the others.
-    now = approvals.used_by(cellar, days)
+    now = approvals.used_by(cellar, plan)
     used = Set.of(used[min(failures, used.size)..] + now).keys().filter(each => now.has(each))
+    plans.push(plan)
   }
 
-  days
+  plans
 }
 
 // This many cellars are searched at the same time. It has no effect on the answer.
@@ -127,7 +118,7 @@ fn verdict_on(cellar: Cellar, outcome: Outcome, effort: Int) -> Verdict {
   }
 }
 
-fn audited(cellar: Cellar, days: [List<Step>]) -> Plan {
+pub fn audited(cellar: Cellar, days: [List<Step>]) -> Plan {
   audit.check(cellar, days) catch breach { panic("the search broke a rule: {breach}") }
 }
 

@@ -50,6 +50,11 @@ test "it never blends when the wines can be kept apart" {
   expect blended_plans > 5
 }
 
+fn least_blended(cellar: Cellar, effort: Int) -> Plan? {
+  :planned(first) = decide(cellar, effort) else return none
+  with_less_blending(cellar, first, effort).last() else first
+}
+
 // Each wine that the plan puts into a blend, with that blend.
 fn blendings(cellar: Cellar, plan: Plan) -> List<(WineId, WineId)> {
   var contents = copy cellar.start, found = List<(WineId, WineId)>()
@@ -83,7 +88,7 @@ test "a wine only goes into a blend if the plan's other blending isn't enough" {
     unblended = Cellar { ..tiny_cellar(seed), blends: [] }
     if blockers.find(unblended, test_effort).is_empty() { continue }
     for cellar in [tiny_cellar_with_blends(seed), Cellar { ..unblended, blends: [of_all_three] }] {
-      :planned(plan) = decide(cellar, test_effort) else continue
+      plan = least_blended(cellar, test_effort) else continue
       made = blendings(cellar, plan)
       if made.size <= 2 { continue }
       plans += 1
@@ -130,7 +135,7 @@ test "in crowded cellars, no plan is found with just the rest of a plan's blendi
   var sizes = List<Int>()
   for seed in 0..300 {
     cellar = if seed % 3 == 0 { tight_cellar(seed, 8 + seed % 7) } else { remnants(seed) }
-    :planned(plan) = decide(cellar, effort) else continue
+    plan = least_blended(cellar, effort) else continue
     made = blendings(cellar, plan)
     sizes.push(made.size)
     if made.is_empty() { continue }

@@ -373,13 +373,10 @@ fn Search.spread_over_days(edit self, parent: Node, candidate: Candidate) -> Nod
   node
 }
 
-// Washes the empty tanks, the most useful first. Returns none if that wouldn't be enough.
+// Washes the empty tanks. Returns none if that wouldn't be enough.
 fn Search.finish(self, node: Node) -> Proposal? {
   if not node.progress.is_done(@cellar) { return none }
-  dirty = @cellar.tank_ids()
-    .filter(id => node.contents[id] is :dirty(_) and not @cellar.tanks[id].goes_back())
-  washes = dirty.sorted_by(id => -@cellar.tanks[id].capacity).map(id => Step.wash(id))
-  days = timetable.lay_out(@cellar, node.jobs.map(job => copy job[..]), washes)
+  days = timetable.lay_out_and_wash(@cellar, node.jobs.map(job => copy job[..]), node.contents)
     else panic("these jobs were booked before")
   Proposal { days, cost: node.cost }
 }

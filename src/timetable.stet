@@ -1,7 +1,7 @@
 // Puts jobs on workdays. A job is a run of steps after which every tank meets its minimum fill. Its
 // pumping is all done on one day, so no night falls inside it. Jobs that share a tank keep their
 // order, and the others may overtake each other to fill a day.
-import ./cellar { Cellar, TankId }
+import ./cellar { Cellar, Contents, TankId }
 import ./loans { Loan }
 import ./steps { Step }
 
@@ -156,4 +156,10 @@ pub fn lay_out(cellar: Cellar, jobs: [List<Step>], extras: [Step]) -> List<List<
   }
 
   orders
+}
+
+// Gives the spare washes to the tanks that are dirty at the jobs' `end`, the largest first.
+pub fn lay_out_and_wash(cellar: Cellar, jobs: [List<Step>], end: [Contents]) -> List<List<Step>>? {
+  dirty = cellar.tank_ids().filter(id => end[id] is :dirty(_) and not cellar.tanks[id].goes_back())
+  lay_out(cellar, jobs, dirty.sorted_by(id => -cellar.tanks[id].capacity).map(id => Step.wash(id)))
 }

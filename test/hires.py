@@ -134,8 +134,10 @@ def check_nothing_hired(offers):
     crew.Crew("\n".join(NEEDS_NO_HIRE + offers)).follow(output)
 
 
-check_nothing_hired(["hire H0 5000 min-fill 0% from 2027-09-02 until 2027-09-02 price 400",
-                     "hire H1 100 min-fill 0% from 2027-09-02 until 2027-09-02 price 500"])
+IDLE_OFFERS = ["hire H0 5000 min-fill 0% from 2027-09-02 until 2027-09-02 price 400",
+               "hire H1 100 min-fill 0% from 2027-09-02 until 2027-09-02 price 500"]
+check_nothing_hired(IDLE_OFFERS)
+check_nothing_hired(IDLE_OFFERS[:1])
 
 with concurrent.futures.ThreadPoolExecutor(4) as pool:
     results = list(pool.map(check, range(150)))
