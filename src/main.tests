@@ -884,3 +884,27 @@ test "with seven offers, the bill is no more than with one of them alone" with s
       """
   })
 }
+
+test "the first night is blamed on the tank that starts half full" with scenarios {
+  with_tool(() => {
+    result = run_command("-", input: """
+      start 2027-09-03
+      harvest 2027-09-05
+      min-fill 80%
+      room 4000 min-tank 4000
+      pump 6000
+      washes 3
+      tank A 6000 holds 3000 Merlot
+      tank B 7000
+      tank C 5000 min-fill 20% holds 5000 Syrah
+      rack C loss 1000
+      tank D 4000 dirty
+      tank E 5000
+      """)
+    expect result == blocked([
+      gave_up,
+      "  - A has 3,000 L of Merlot on the first night, and its minimum is 4,800 L.",
+      "There is a plan with 7,000 L and 3 washes a day.",
+    ])
+  })
+}
