@@ -1,6 +1,10 @@
 import ./model
 import ./planner
-import ./samples { cellar_of, hire, merlot, tiny_cellar }
+import ./planted { tight_cellar }
+import ./samples {
+  cellar_of, hire, merlot, tiny_cellar, tiny_cellar_with_blends, tiny_cellar_with_offers,
+}
+import ./search
 
 fn figure(word: Str) -> Int {
   word.replace(",", "").to_int() else panic("{word} isn't a number")
@@ -57,4 +61,38 @@ test "the closest attempt names a hired tank that it couldn't empty" {
   cellar.tanks[1].hire = hire(1, 1)
   expect unmet_needs(cellar, [:dirty(none), :filled(merlot, 950)])
     == ["T1 has to go back, but still has 950 L of Merlot."]
+}
+
+test "each line on the first night is true of a tank that starts below its minimum" {
+  set_time_limit(120s)
+  var disturbed = 0
+  for seed in 0..1000 {
+    cellar = match seed % 4 {
+      0 => tiny_cellar_with_blends(seed)
+      1 => tiny_cellar_with_offers(seed, most_tanks: 4, offers: 2)
+      else => Cellar { ..tight_cellar(seed, 6 + seed % 15), washes_per_day: 1 }
+    }
+
+    with_all = cellar.hiring(cellar.offer_ids())
+    :stuck(closest) = search.run(with_all, 20_000) else continue
+    true_lines = cellar.tank_ids().filter_map(id => {
+      (tank, level) = (cellar.tanks[id], cellar.start[id].level())
+      wine = cellar.wines[try cellar.start[id].wine()]
+      if level >= tank.minimum { return none }
+      "  - {tank.name} has {level.with_commas()} L of {wine} on the first night, "
+        + "and its minimum is {tank.minimum.with_commas()} L."
+    })
+
+    output = not_found(cellar, closest, none)
+    printed = output.lines().filter(line => line.contains("first night"))
+    for line in printed {
+      expect (seed, true_lines.any(each => each == line)) == (seed, true)
+    }
+
+    underfilled = with_all.underfilled(closest)
+    expect (seed, printed.is_empty()) == (seed, underfilled.is_empty())
+    if underfilled.any(id => closest[id] != with_all.start[id]) { disturbed += 1 }
+  }
+
+  expect disturbed > 20
 }
