@@ -69,6 +69,9 @@ None.
   because offers were listed.
 - If an offer has a tank's name, the mistake is in the offer's line, whichever comes first. Racking an
   offer is a mistake in the `rack` line. A file still needs a tank of my own.
+- A line about the first night only names a tank that starts below its minimum, with the wine and
+  liters that my file gives it. If the closest attempt left another tank short, the lines name those
+  that start low with the same wine, or failing that, all that start low.
 - When there's no plan, the reasons and the advice allow for every offer. Extra days come at the end,
   and move no offer's dates.
 - One more tank is only advised where more days or higher limits aren't. It has no minimum fill, is

@@ -1,7 +1,7 @@
 // Says what blocked the plan, and is clear about whether it's certain that there's none.
 import ./audit
 import ./blockers { Blocker, Lot }
-import ./cellar { Cellar, Contents, Liters }
+import ./cellar { Cellar, Contents, Liters, TankId }
 import ./extra_tank
 import ./planner { Remedy }
 import ./report { liters }
@@ -93,8 +93,9 @@ fn unmet_needs(cellar: Cellar, contents: [Contents]) -> List<Text> {
   // The search goes no further until the first night is safe, so the rest would mean nothing.
   underfilled = cellar.underfilled(contents)
   if not underfilled.is_empty() {
-    return underfilled.map(id => {
-      "{cellar.tanks[id].name} has {holding(cellar, contents[id])} on the first night, "
+    blamed = Set.of(underfilled.flat_map(id => to_blame(cellar, id, contents[id])))
+    return blamed.keys().sorted().map(id => {
+      "{cellar.tanks[id].name} has {holding(cellar, cellar.start[id])} on the first night, "
         + "and its minimum is {liters(cellar.tanks[id].minimum)}."
     })
   }
@@ -116,6 +117,21 @@ fn unmet_needs(cellar: Cellar, contents: [Contents]) -> List<Text> {
   }
 
   needs
+}
+
+// An attempt may only have moved the trouble to the `underfilled` tank, by steps that the reader
+// never sees. This returns the tanks in which it may have begun.
+fn to_blame(cellar: Cellar, underfilled: TankId, contents: Contents) -> List<TankId> {
+  claim every id in result {
+    cellar.start[id].wine() is not none and cellar.start[id].level() < cellar.tanks[id].minimum
+  }
+
+  claim result.is_empty() == cellar.underfilled(cellar.start).is_empty()
+
+  at_start = cellar.underfilled(cellar.start)
+  same_wine = at_start.filter(id => cellar.start[id].wine() == contents.wine())
+  if same_wine.has(underfilled) { return [underfilled] }
+  if same_wine.is_empty() { at_start } else { same_wine }
 }
 
 fn holding(cellar: Cellar, contents: Contents) -> Text {

@@ -2,7 +2,8 @@ import ./model
 import ./planner
 import ./planted { tight_cellar }
 import ./samples {
-  cellar_of, hire, merlot, tiny_cellar, tiny_cellar_with_blends, tiny_cellar_with_offers,
+  cellar_of, hire, merlot, syrah, tiny_cellar, tiny_cellar_with_blends, tiny_cellar_with_offers,
+  white,
 }
 import ./search
 
@@ -95,4 +96,18 @@ test "each line on the first night is true of a tank that starts below its minim
   }
 
   expect disturbed > 20
+}
+
+test "wine that's short in another tank is traced to the tanks that start low with it, or else to all" {
+  cellar = cellar_of([
+    (1000, :filled(merlot, 500)),
+    (1000, :filled(syrah, 500)),
+    (1000, :filled(merlot, 300)),
+    (1000, :filled(white, 1000)),
+    (2000, :clean),
+  ])
+  expect to_blame(cellar, 2, :filled(merlot, 800)) == [2]
+  expect to_blame(cellar, 4, :filled(merlot, 800)) == [0, 2]
+  expect to_blame(cellar, 0, :filled(syrah, 500)) == [1]
+  expect to_blame(cellar, 4, :filled(white, 1000)) == [0, 1, 2]
 }
