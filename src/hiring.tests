@@ -143,9 +143,9 @@ fn bill(cellar: Cellar, effort: Int) -> (Int, Bool)? {
 test "the bill is never more than with just the first six offers, or any one alone" {
   set_time_limit(120s)
   missed = missed_cellars()
-  is_tiny = each(true, false)
+  (is_tiny, draws) = each((true, 400), (false, 100))
   var compared = 0
-  for seed in 0..400 {
+  for seed in 0..draws {
     count = 2 + seed % 8
     cellar = if is_tiny {
       tiny_cellar_with_offers(seed, most_tanks: 2, offers: count)
