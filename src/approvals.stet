@@ -23,6 +23,11 @@ pub fn used_by(cellar: Cellar, plan: Plan) -> List<Approval> {
   used.keys()
 }
 
+pub fn blends_less(cellar: Cellar, plan: Plan, other: Plan) -> Bool {
+  (used, used_by_other) = (used_by(cellar, plan), used_by(cellar, other))
+  used.size < used_by_other.size and used.all(each => used_by_other.has(each))
+}
+
 // Returns the cellars to plan again, after a plan that used these approvals. A plan for any of them
 // blends fewer of the cellar's wines, or else the same wines with fewer approvals. The first ones
 // each leave out one of `used`, in its order.

@@ -8,6 +8,7 @@ import ./planner { Remedy }
 import ./proofs/more_tanks
 import ./steps { Pump, Step }
 import ./timetable
+import ./approvals
 
 // `cellar` has the offers that are taken among its tanks.
 pub data Choice { taken: List<Size>, cellar: Cellar, plan: Plan }
@@ -110,11 +111,14 @@ fn given_just(cellar: Cellar, offers: [Size], effort: Int) -> Choice? {
 
 fn better(cellar: Cellar, take best: Choice?, take other: Choice?) -> Choice? {
   kept = best else return other
-  if other is some(choice) and is_preferred(cellar, choice.taken, kept.taken) {
-    other
+  choice = other else return kept
+  is_better = if choice.taken == kept.taken {
+    approvals.blends_less(kept.cellar, choice.plan, kept.plan)
   } else {
-    best
+    is_preferred(cellar, choice.taken, kept.taken)
   }
+
+  if is_better { choice } else { kept }
 }
 
 fn rank(cellar: Cellar, set: [Size]) -> (Int, Size, List<Size>) {

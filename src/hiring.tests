@@ -228,17 +228,34 @@ test "a tank that only takes wine and gives it back isn't hired, and its wash go
   expect choice.taken == [] and choice.plan.days.map(day => day.steps) == [[:wash(1)]]
 }
 
-test "a plan that hires nothing isn't given up for one that hires and blends less" {
-  cellar = Cellar {
+// The Merlot has to be topped up with the Syrah, or else go into the offered tank.
+fn blend_or_hire(price: Size) -> Cellar {
+  Cellar {
     ..cellar_of([(1000, :filled(merlot, 600)), (400, :filled(samples.syrah, 400))]),
-    offers: [Tank { name: "H", capacity: 600, minimum: 0, hire: hire(1, none, each(0, 400)) }],
+    offers: [Tank { name: "H", capacity: 600, minimum: 0, hire: hire(1, none, price) }],
   }
+}
 
+fn topping_up() -> Step {
+  :pump(Pump { source: 1, target: 0, liters: 400, blend: samples.house_red })
+}
+
+fn hired_for(cellar: Cellar, step: Step) -> Choice {
   hired = cellar.hiring([0])
-  blend = Step.pump(Pump { source: 1, target: 0, liters: 400, blend: samples.house_red })
-  plan = audit.check(hired, [[blend]])
-  expect planner.with_less_blending(hired, plan, test_effort).size == 1
-  expect trimmed(cellar, Choice { taken: [0], cellar: hired, plan }, test_effort).taken == []
+  Choice { taken: [0], cellar: hired, plan: audit.check(hired, [[step]]) }
+}
+
+test "a plan that hires nothing isn't given up for one that hires and blends less" {
+  cellar = blend_or_hire(each(0, 400))
+  blended = hired_for(cellar, topping_up())
+  expect planner.with_less_blending(blended.cellar, blended.plan, test_effort).size == 1
+  expect trimmed(cellar, blended, test_effort).taken == []
+}
+
+test "of two plans that hire the same tanks, the one that blends less is kept" {
+  cellar = blend_or_hire(400)
+  (blended, apart) = (hired_for(cellar, topping_up()), hired_for(cellar, pump(0, 2, 600)))
+  expect better(cellar, blended, apart) == apart and better(cellar, apart, blended) == apart
 }
 
 test "a plan that hires nothing is printed, even if it was only found because of an offer" {
