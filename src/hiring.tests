@@ -1,5 +1,5 @@
 import random
-import ./cellar { Contents, Hire, Liters, Tank }
+import ./cellar { Blend, Contents, Hire, Liters, Tank, WineId }
 import ./model
 import ./planted { tight_cellar }
 import ./report
@@ -197,6 +197,26 @@ test "no tank is paid for that the plan, or the one found with every offer, can 
   }
 
   expect free > 10 and paid > 10
+}
+
+test "nothing is blended if the file without its blends gets a plan that hires nothing" {
+  set_time_limit(120s)
+  var compared = 0
+  missed = missed_cellars().filter(own => own.blends.is_empty())
+  for seed in 0..200 {
+    var cellar = with_offers(missed[seed % missed.size], seed, 1 + seed % 3)
+    if bill(cellar, low_effort) != (0, false) { continue }
+
+    wines = List<WineId>.filled_by(cellar.wines.size, wine => wine)
+    cellar.wines.push("Mix")
+    cellar.blends = [Blend { wine: wines.size, parts: wines }]
+    :planned(choice) = decide(cellar, low_effort) else continue
+    if not choice.taken.is_empty() { continue }
+    expect (seed, choice.plan.end.any(each => each.wine() == wines.size)) == (seed, false)
+    compared += 1
+  }
+
+  expect compared > 3
 }
 
 test "a tank that the plan has no use for isn't hired" {

@@ -128,16 +128,19 @@ tank T6 10000 holds 10000 Syrah
 """.splitlines()
 
 
-def check_nothing_hired(offers):
-    output = run(NEEDS_NO_HIRE + offers).stdout
+def check_nothing_hired(more_lines):
+    lines = NEEDS_NO_HIRE + more_lines
+    output = run(lines).stdout
     crew.expect(output.splitlines()[0], "No tank needs to be hired.")
-    crew.Crew("\n".join(NEEDS_NO_HIRE + offers)).follow(output)
+    assert ", making " not in output, "the wines can be kept apart"
+    crew.Crew("\n".join(lines)).follow(output)
 
 
 IDLE_OFFERS = ["hire H0 5000 min-fill 0% from 2027-09-02 until 2027-09-02 price 400",
                "hire H1 100 min-fill 0% from 2027-09-02 until 2027-09-02 price 500"]
 check_nothing_hired(IDLE_OFFERS)
 check_nothing_hired(IDLE_OFFERS[:1])
+check_nothing_hired(IDLE_OFFERS + ["blend Red of Merlot Syrah"])
 
 with concurrent.futures.ThreadPoolExecutor(4) as pool:
     results = list(pool.map(check, range(150)))
