@@ -1,7 +1,10 @@
 # Notes
 
 ## Open questions
-None.
+- How far does rule 14 go in a file with offers? Listing a tank can lead the search to a plan that
+  doesn't use it. So a plan that hires nothing may now blend less than the same file without its
+  offers, though the ticket on hiring asked for the same orders. But not every set of offers is tried
+  for every wine, since that took up to 40 times as long. README.md, under "Blending", says which are.
 
 ## Rules that must always hold
 1. Every liter ends up in a tank or in a sediment loss that I declared, and no tank overflows.

@@ -59,6 +59,10 @@ Once a plan blends, the search is run again in full with less: with one wine tak
 with one wine left as it is while the other blended wines may go into any of their blends, and with
 no blends. That's repeated until none of them gives a plan, so a plan that blends takes longer.
 
+Price comes first, so these searches have just the tanks that are hired. If none is, each is also run
+with all the offers, and the one with no blends with each set of them that the file would try, in
+case that leads to a plan that still hires nothing. That can take a minute or two.
+
 ## Leaving a tank alone
 
 Write one `leave` line for each of your own tanks that mustn't be touched. The other tanks and any
@@ -143,7 +147,8 @@ the program finds a plan, that it finishes, or that it never stops with an error
 
 **Only tested:**
 - Reading the file: that each minimum, `rack` and `leave` line reaches the right tank, that the
-  dates, limits, blends and offers are the ones you wrote, and that a repeated name is refused.
+  dates, limits, blends and offers are the ones you wrote, and that a repeated name, or one that
+  lacks its quotes, is refused.
 - The printed text. A script follows the orders by its own rules, and checks each name, level, date
   and daily total, the map and the accounts. It's given two large cellars, and 300 small ones with
   nested blends and tanks that have their own minimums, of which about half have a plan. It also
@@ -153,7 +158,10 @@ the program finds a plan, that it finishes, or that it never stops with an error
   the reasons with those of the file without them.
 - That the set of offers is the cheapest, or with more than six that it has no tank to spare. On tiny
   cellars, it's compared with an exhaustive model. On larger ones, the search can miss the plan for a
-  cheaper set. REVIEWS.md has a file in which a tank is hired though none is needed.
+  cheaper set.
+- That the bill is no more than with the first six offers or any one alone, and that no tank is hired
+  whose orders could be struck out. These are tried on hundreds of small cellars, many with a plan
+  that the search misses.
 - That the advised tank is printed with the right size, a multiple of 100 L, and that 100 L less
   gives no plan. A script adds both tanks to the file, and runs it again. In a large, tight cellar
   the search is uneven, so a smaller tank may still do.

@@ -46,7 +46,8 @@ pub fn decide(cellar: Cellar, effort: Int) -> Decision {
   own = cellar.hiring([])
   alone = planner.decide(own, effort)
   if alone is :planned(plan) {
-    return :planned(trimmed(cellar, Choice { taken: [], cellar: own, plan }, effort))
+    choice = trimmed(cellar, Choice { taken: [], cellar: own, plan }, effort)
+    return :planned(retried_with_offers(cellar, choice, effort))
   }
 
   must_hire = alone is :impossible(_)
@@ -56,19 +57,50 @@ pub fn decide(cellar: Cellar, effort: Int) -> Decision {
   match with_all {
     :planned(plan) => {
       whole = trimmed(cellar, Choice { taken: all, cellar: hired, plan }, effort)
-      :planned(best_choice(cellar, whole, must_hire, effort) else whole)
+      choice = best_choice(cellar, whole, must_hire, effort) else whole
+      :planned(retried_with_offers(cellar, choice, effort))
     }
     :impossible(reasons) => {
       proof more_tanks.all_offers_are_as_good_as_some(cellar, hired)
       :impossible(reasons, extra_tank.find(cellar, effort))
     }
     :not_found(closest, remedy) => {
-      if best_choice(cellar, none, must_hire, effort) is some(choice) { return :planned(choice) }
+      if best_choice(cellar, none, must_hire, effort) is some(choice) {
+        return :planned(retried_with_offers(cellar, choice, effort))
+      }
+
       if remedy is not none { return :not_found(closest, remedy, none) }
       if alone is :not_found(_, some(other)) { return :not_found(closest, other, none) }
       :not_found(closest, none, extra_tank.find(cellar, effort))
     }
   }
+}
+
+// With less blending and only the cellar's own tanks, no plan was found. But the offers may still
+// lead the search to one that hires nothing, as they would if that were all the blending in the
+// file.
+fn retried_with_offers(cellar: Cellar, take choice: Choice, effort: Int) -> Choice {
+  claim if (old choice).is_for(cellar) { result.is_for(cellar) }
+
+  if cellar.offers.is_empty() or not choice.taken.is_empty() { return choice }
+  for stricter in approvals.stricter_than(cellar, approvals.used_by(cellar, choice.plan)) {
+    if not blockers.find(stricter, effort / 10).is_empty() { continue }
+    whole = given_just(stricter, cellar.offer_ids(), effort)
+
+    // Going through the sets of offers can take a minute, which is too long to do for each wine.
+    found = if stricter.blends.is_empty() {
+      best_choice(stricter, whole, must_hire: false, effort)
+    } else {
+      whole
+    }
+
+    other = found else continue
+    if not other.taken.is_empty() { continue }
+    plan = planner.audited(choice.cellar, other.plan.days.map(day => day.steps))
+    return retried_with_offers(cellar, trimmed(cellar, Choice { ..choice, plan }, effort), effort)
+  }
+
+  choice
 }
 
 // `whole` is what the search found when it was given every offer.
