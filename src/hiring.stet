@@ -142,6 +142,8 @@ fn given_just(cellar: Cellar, offers: [Size], effort: Int) -> Choice? {
 }
 
 fn better(cellar: Cellar, take best: Choice?, take other: Choice?) -> Choice? {
+  claim result == old best or result == old other
+
   kept = best else return other
   choice = other else return kept
   is_better = if choice.taken == kept.taken {
@@ -167,6 +169,9 @@ fn is_preferred(cellar: Cellar, set: [Size], other: [Size]) -> Bool {
 // Tries each set of these offers but the empty one and the whole. The search may miss a plan with
 // many tanks and find one with few, so one set's failure says nothing about another.
 fn cheapest(cellar: Cellar, offers: [Size], whole: Choice?, effort: Int) -> Choice? {
+  proved require if whole is some(choice) { choice.is_for(cellar) }
+  claim if result is some(choice) { choice.is_for(cellar) }
+
   var sets: List<List<Size>> = [[]]
   for offer in offers { sets.append(sets.map(set => set + [offer])) }
   sets.retain(set => 0 < set.size < offers.size)
@@ -176,6 +181,8 @@ fn cheapest(cellar: Cellar, offers: [Size], whole: Choice?, effort: Int) -> Choi
 
 // Leaves out one tank at a time, the dearest first, until none can be.
 fn lean(cellar: Cellar, take choice: Choice, effort: Int) -> Choice {
+  claim if (old choice).is_for(cellar) { result.is_for(cellar) }
+
   while choice.taken.size > 1 {
     sets =
       dearest_first(cellar, choice.taken).map(offer => choice.taken.filter(each => each != offer))
