@@ -1,4 +1,5 @@
 # Reviews
+Each describes the program as it was then. The bugs that these two found have since been mended.
 
 ## 2027-01-08
 One bug was found. No printed plan broke a rule, and nothing panicked.
