@@ -1,21 +1,16 @@
-// Decides which offers to take. A set of offers is a list of positions in Cellar.offers.
+// Decides which offers to take.
 import parallel
+import ./approvals
 import ./audit { Plan }
 import ./blockers { Blocker }
 import ./cellar { Cellar, Contents, Liters, TankId }
+import ./choice { Choice }
 import ./extra_tank
 import ./planner { Remedy }
+import ./preference { dearest_first, most_to_compare, winner }
 import ./proofs/more_tanks
 import ./steps { Pump, Step }
 import ./timetable
-import ./approvals
-
-// `cellar` has the offers that are taken among its tanks.
-pub data Choice { taken: List<Size>, cellar: Cellar, plan: Plan }
-
-pub spec fn Choice.is_for(self, own: Cellar) -> Bool {
-  @cellar.is_hired_from(own) and @plan.is_for(@cellar)
-}
 
 // The reasons and the closest attempt are for the cellar with all of its offers. `extra_tank` is
 // the size of one more tank that would give a plan.
@@ -23,9 +18,6 @@ pub type Decision =
   | planned(Choice)
   | impossible(reasons: List<Blocker>, extra_tank: Liters?)
   | not_found(closest: List<Contents>, remedy: Remedy?, extra_tank: Liters?)
-
-// With more offers than this, there are too many sets to try them all.
-pub const most_to_compare = 6
 
 pub fn decide(cellar: Cellar, effort: Int) -> Decision {
   claim if result is :planned(choice) { choice.is_for(cellar) }
@@ -116,17 +108,17 @@ fn best_choice(cellar: Cellar, whole: Choice?, must_hire: Bool, effort: Int) -> 
   } else {
     first = all[..most_to_compare]
     of_first = cheapest(cellar, first, given_just(cellar, first, effort), effort)
-    better(cellar, whole.map(choice => lean(cellar, choice, effort)), of_first)
+    winner(cellar, whole.map(choice => lean(cellar, choice, effort)), of_first)
   }
 
   // Even a dear offer may lead the search to a plan that hires nothing, if there can be one.
   worth_trying = all.filter(offer => {
     at_best: List<Size> = if must_hire { [offer] } else { [] }
-    best is not some(choice) or is_preferred(cellar, at_best, choice.taken)
+    best is not some(choice) or preference.outranks(cellar, at_best, choice.taken)
   })
 
   for single in parallel.map(worth_trying, offer => given_just(cellar, [offer], effort)) {
-    best = better(cellar, best, single)
+    best = winner(cellar, best, single)
   }
 
   best
@@ -141,31 +133,6 @@ fn given_just(cellar: Cellar, offers: [Size], effort: Int) -> Choice? {
   trimmed(cellar, Choice { taken: offers, cellar: hired, plan }, effort)
 }
 
-fn better(cellar: Cellar, take best: Choice?, take other: Choice?) -> Choice? {
-  claim result == old best or result == old other
-
-  kept = best else return other
-  choice = other else return kept
-  is_better = if choice.taken == kept.taken {
-    approvals.blends_less(kept.cellar, choice.plan, kept.plan)
-  } else {
-    is_preferred(cellar, choice.taken, kept.taken)
-  }
-
-  if is_better { choice } else { kept }
-}
-
-fn rank(cellar: Cellar, set: [Size]) -> (Int, Size, List<Size>) {
-  (price(cellar, set), set.size, set)
-}
-
-// With many offers, a tie only goes to `set` if that shows that `other` has a free tank to spare.
-fn is_preferred(cellar: Cellar, set: [Size], other: [Size]) -> Bool {
-  if cellar.offers.size <= most_to_compare { return rank(cellar, set) < rank(cellar, other) }
-  price(cellar, set) < price(cellar, other)
-    or (set.size < other.size and set.all(offer => other.has(offer)))
-}
-
 // Tries each set of these offers but the empty one and the whole. The search may miss a plan with
 // many tanks and find one with few, so one set's failure says nothing about another.
 fn cheapest(cellar: Cellar, offers: [Size], whole: Choice?, effort: Int) -> Choice? {
@@ -175,8 +142,8 @@ fn cheapest(cellar: Cellar, offers: [Size], whole: Choice?, effort: Int) -> Choi
   var sets: List<List<Size>> = [[]]
   for offer in offers { sets.append(sets.map(set => set + [offer])) }
   sets.retain(set => 0 < set.size < offers.size)
-  sets.sort_by(set => rank(cellar, set))
-  better(cellar, first_with_plan(cellar, sets, effort), whole)
+  sets.sort_by(set => preference.rank(cellar, set))
+  winner(cellar, first_with_plan(cellar, sets, effort), whole)
 }
 
 // Leaves out one tank at a time, the dearest first, until none can be.
@@ -191,12 +158,6 @@ fn lean(cellar: Cellar, take choice: Choice, effort: Int) -> Choice {
 
   choice
 }
-
-fn dearest_first(cellar: Cellar, offers: [Size]) -> List<Size> {
-  offers.sorted_by(offer => (-cellar.offers[offer].price(), -offer))
-}
-
-fn price(cellar: Cellar, taken: [Size]) -> Int { taken.sum(offer => cellar.offers[offer].price()) }
 
 // This many sets are searched at the same time. It has no effect on the answer.
 const batch_size = 8
@@ -226,7 +187,7 @@ fn trimmed(cellar: Cellar, take choice: Choice, effort: Int) -> Choice {
     var best = without_idle_tanks(cellar, choice)
     for plan in planner.with_less_blending(choice.cellar, choice.plan, effort) {
       other = without_idle_tanks(cellar, Choice { ..choice, plan })
-      if not is_preferred(cellar, best.taken, other.taken) { best = other }
+      if not preference.outranks(cellar, best.taken, other.taken) { best = other }
     }
 
     if best.taken == choice.taken { return best }

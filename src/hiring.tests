@@ -1,22 +1,12 @@
 import random
 import ./cellar { Blend, Contents, Hire, Liters, Tank, WineId }
+import ./choice { blend_or_hire, hired_for, topping_up }
 import ./model
 import ./planted { tight_cellar }
 import ./report
-import ./samples { cellar_of, hire, merlot, pump, tiny_cellar_with_offers }
+import ./samples { cellar_of, hire, merlot, offered, pump, tiny_cellar_with_offers }
 
 const test_effort = 3_000_000
-
-// The wine has to wait in hired tanks while it's racked. Each offer is a size and a price.
-fn offered(offers: [(Liters, Size)]) -> Cellar {
-  Cellar {
-    ..cellar_of([(1000, :on_sediment(merlot, 950, 50))]),
-    washes_per_day: 3,
-    offers: offers.map(((capacity, price)) => {
-      Tank { name: "H", capacity, minimum: capacity, hire: hire(1, 3, price) }
-    }),
-  }
-}
 
 fn taken_of(offers: [(Liters, Size)]) -> List<Size>? {
   if decide(offered(offers), test_effort) is :planned(choice) { choice.taken } else { none }
@@ -36,7 +26,9 @@ test "ties go to fewer tanks, and then to the earliest line" {
   expect taken_of([(500, 5), (300, 3), (700, 7), (500, 5)]) == [0, 3]
 }
 
-// Whether the ticket prefers the first set. The bits of a number say which offers are in its set.
+// Whether the first set is cheaper, or else smaller, or else earlier in the file. It's written
+// apart from preference.stet, which it checks. The bits of a number say which offers are in its
+// set.
 fn is_better(cellar: Cellar, first: Int, second: Int) -> Bool {
   var extra_price = 0, extra_tanks = 0, has_earliest: Bool? = none
   for at, offer in cellar.offers {
@@ -248,34 +240,11 @@ test "a tank that only takes wine and gives it back isn't hired, and its wash go
   expect choice.taken == [] and choice.plan.days.map(day => day.steps) == [[:wash(1)]]
 }
 
-// The Merlot has to be topped up with the Syrah, or else go into the offered tank.
-fn blend_or_hire(price: Size) -> Cellar {
-  Cellar {
-    ..cellar_of([(1000, :filled(merlot, 600)), (400, :filled(samples.syrah, 400))]),
-    offers: [Tank { name: "H", capacity: 600, minimum: 0, hire: hire(1, none, price) }],
-  }
-}
-
-fn topping_up() -> Step {
-  :pump(Pump { source: 1, target: 0, liters: 400, blend: samples.house_red })
-}
-
-fn hired_for(cellar: Cellar, step: Step) -> Choice {
-  hired = cellar.hiring([0])
-  Choice { taken: [0], cellar: hired, plan: audit.check(hired, [[step]]) }
-}
-
 test "a plan that hires nothing isn't given up for one that hires and blends less" {
   cellar = blend_or_hire(each(0, 400))
   blended = hired_for(cellar, topping_up())
   expect planner.with_less_blending(blended.cellar, blended.plan, test_effort).size == 1
   expect trimmed(cellar, blended, test_effort).taken == []
-}
-
-test "of two plans that hire the same tanks, the one that blends less is kept" {
-  cellar = blend_or_hire(400)
-  (blended, apart) = (hired_for(cellar, topping_up()), hired_for(cellar, pump(0, 2, 600)))
-  expect better(cellar, blended, apart) == apart and better(cellar, apart, blended) == apart
 }
 
 test "a plan that hires nothing is printed, even if it was only found because of an offer" {

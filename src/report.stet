@@ -3,7 +3,7 @@ import time
 import unicode
 import ./audit { Plan }
 import ./cellar { Cellar, Contents, Tank, TankId, WineId }
-import ./hiring { most_to_compare }
+import ./preference { most_to_compare }
 import ./steps { Pump, Step }
 
 pub fn liters(amount: Int) -> Text { "{amount.with_commas()} L" }

@@ -34,6 +34,17 @@ pub fn hire(from: Int, until: Int?, price: Size = 0) -> Hire {
   Hire { from: september(from), until: until.map(day => september(day)), price }
 }
 
+// The wine has to wait in hired tanks while it's racked. Each offer is a size and a price.
+pub fn offered(offers: [(Liters, Size)]) -> Cellar {
+  Cellar {
+    ..cellar_of([(1000, :on_sediment(merlot, 950, 50))]),
+    washes_per_day: 3,
+    offers: offers.map(((capacity, price)) => {
+      Tank { name: "H", capacity, minimum: capacity, hire: hire(1, 3, price) }
+    }),
+  }
+}
+
 pub fn pump(source: TankId, target: TankId, liters: Liters) -> Step {
   :pump(Pump { source, target, liters })
 }
