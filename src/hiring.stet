@@ -1,16 +1,15 @@
 // Decides which offers to take.
 import parallel
 import ./approvals
-import ./audit { Plan }
+import ./audit
 import ./blockers { Blocker }
-import ./cellar { Cellar, Contents, Liters, TankId }
+import ./cellar { Cellar, Contents, Liters }
 import ./choice { Choice }
 import ./extra_tank
+import ./idle_tanks
 import ./planner { Remedy }
 import ./preference { dearest_first, most_to_compare, winner }
 import ./proofs/more_tanks
-import ./steps { Pump, Step }
-import ./timetable
 
 // The reasons and the closest attempt are for the cellar with all of its offers. `extra_tank` is
 // the size of one more tank that would give a plan.
@@ -184,62 +183,13 @@ fn trimmed(cellar: Cellar, take choice: Choice, effort: Int) -> Choice {
   claim if (old choice).is_for(cellar) { result.is_for(cellar) }
 
   loop {
-    var best = without_idle_tanks(cellar, choice)
+    var best = idle_tanks.struck_out(cellar, choice)
     for plan in planner.with_less_blending(choice.cellar, choice.plan, effort) {
-      other = without_idle_tanks(cellar, Choice { ..choice, plan })
+      other = idle_tanks.struck_out(cellar, Choice { ..choice, plan })
       if not preference.outranks(cellar, best.taken, other.taken) { best = other }
     }
 
     if best.taken == choice.taken { return best }
     choice = best  // With fewer tanks, the search may find less blending that it missed before.
   }
-}
-
-// A tank isn't paid for if the plan keeps the rules with that tank and its orders struck out, even
-// if the search would have missed the plan without it.
-fn without_idle_tanks(cellar: Cellar, take choice: Choice) -> Choice {
-  claim if (old choice).is_for(cellar) { result.is_for(cellar) }
-
-  for offer in dearest_first(cellar, choice.taken) {
-    tank = cellar.tanks.size + choice.taken.count(each => each < offer)
-    taken = choice.taken.filter(each => each != offer)
-    hired = cellar.hiring(taken)
-    plan = without_tank(hired, choice.plan, tank) else continue
-    choice = Choice { taken, cellar: hired, plan }
-  }
-
-  choice
-}
-
-// `smaller` is the plan's cellar without that tank.
-fn without_tank(smaller: Cellar, plan: Plan, tank: TankId) -> Plan? {
-  claim if result is some(rest) { rest.is_for(smaller) }
-
-  days = plan.days.map(day => {
-    day.steps.filter(step => not step.tanks().has(tank)).map(step => renumbered(step, tank))
-  })
-
-  rest = audit.check(smaller, days) catch _ { return none }
-  if not plan.days.any(day => day.steps.has(:wash(tank))) { return rest }
-
-  // The tank's wash is now spare, so it may go to another.
-  jobs = days.filter(day => not day.is_empty())
-  washed = timetable.lay_out_and_wash(smaller, jobs, rest.end) else return rest
-  planner.audited(smaller, washed)
-}
-
-fn renumbered(step: Step, removed: TankId) -> Step {
-  match step {
-    :pump(pump) => :pump(Pump {
-      ..pump,
-      source: new_id(pump.source, removed),
-      target: new_id(pump.target, removed),
-    })
-    :drain(tank) => :drain(new_id(tank, removed))
-    :wash(tank) => :wash(new_id(tank, removed))
-  }
-}
-
-fn new_id(tank: TankId, removed: TankId) -> TankId {
-  if tank > removed { tank - 1 } else { tank }
 }
