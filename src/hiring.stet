@@ -2,6 +2,7 @@
 import parallel
 import ./approvals
 import ./audit
+import ./batches
 import ./blockers { Blocker }
 import ./cellar { Cellar, Contents, Liters }
 import ./choice { Choice }
@@ -158,23 +159,18 @@ fn lean(cellar: Cellar, take choice: Choice, effort: Int) -> Choice {
   choice
 }
 
-// This many sets are searched at the same time. It has no effect on the answer.
-const batch_size = 8
-
 fn first_with_plan(cellar: Cellar, sets: [List<Size>], effort: Int) -> Choice? {
   claim if result is some(choice) { choice.is_for(cellar) }
 
   // A cellar with blends is searched twice, once without them.
   effort_each = if cellar.blends.is_empty() { effort } else { effort / 2 }
-  for batch in sets.chunks(batch_size) {
-    proposals = parallel.map(batch, set => planner.propose(cellar.hiring(set), effort_each))
-    for at, taken in batch {
-      plan = proposals[at] else continue
-      return trimmed(cellar, Choice { taken, cellar: cellar.hiring(taken), plan }, effort)
-    }
-  }
 
-  none
+  // The batches are large, since many sets are ruled out with no search.
+  (at, plan) = try batches.first_found(sets, batch_size: 8, set => {
+    planner.propose(cellar.hiring(set), effort_each)
+  })
+
+  trimmed(cellar, Choice { taken: sets[at], cellar: cellar.hiring(sets[at]), plan }, effort)
 }
 
 // Leaves out the blending and the tanks that it can. Price comes first, so a plan with less

@@ -1,7 +1,7 @@
 // Decides for one set of tanks: a plan that has passed the audit, or what blocked one.
-import parallel
 import ./approvals
 import ./audit { Plan }
+import ./batches
 import ./blockers { Blocker }
 import ./cellar { Cellar, Contents, Liters, max_liters }
 import ./search { Outcome, Proposal }
@@ -77,7 +77,11 @@ pub fn with_less_blending(cellar: Cellar, first: Plan, effort: Int) -> List<Plan
   claim every plan in result { plan.is_for(cellar) }
 
   var used = approvals.used_by(cellar, first), plans = List<Plan>()
-  while first_with_plan(approvals.stricter_than(cellar, used), effort) is some((failures, days)) {
+  loop {
+    // The batches are small, since a search that fails holds up the rest of its batch for long.
+    stricter = approvals.stricter_than(cellar, used)
+    found = batches.first_found(stricter, batch_size: 4, each => search_fully(each, effort))
+    (failures, days) = found else break
     plan = audited(cellar, days)
 
     // The approvals that couldn't be left out go to the back, to be tried again after the others.
@@ -87,21 +91,6 @@ pub fn with_less_blending(cellar: Cellar, first: Plan, effort: Int) -> List<Plan
   }
 
   plans
-}
-
-// This many cellars are searched at the same time. It has no effect on the answer.
-const batch_size = 4
-
-// Returns the cellar's position too.
-fn first_with_plan(cellars: [Cellar], effort: Int) -> (Size, List<List<Step>>)? {
-  for first in 0..cellars.size by batch_size {
-    batch = cellars[first..].first_items(batch_size)
-    for at, found in parallel.map(batch, cellar => search_fully(cellar, effort)) {
-      if found is some(days) { return (first + at, days) }
-    }
-  }
-
-  none
 }
 
 // Tries as hard as `decide` would if these were the only blends in the file.
