@@ -121,6 +121,8 @@ pub spec fn Plan.is_for(self, cellar: Cellar) -> Bool {
   keeps_rules(cellar, work) and @end == after_days(cellar, work)
 }
 
+pub fn Plan.daily_steps(self) -> List<List<Step>> { @days.map(day => day.steps) }
+
 fn check_minimums(cellar: Cellar, tanks: [Contents]) {
   require tanks.size == cellar.tanks.size
   claim succeeds == meets_minimums(cellar, tanks)
@@ -270,6 +272,11 @@ pub fn check(cellar: Cellar, proposal: [List<Step>]) -> Plan {
   proof level_is_wine_and_sediment(tanks)
   prove tanks.sum(each => Int(each.sediment())) == 0
   Plan { days, end: tanks }
+}
+
+// This is `check`, for a caller to whom it doesn't matter which rule was broken.
+pub fn accepted(cellar: Cellar, proposal: [List<Step>]) -> Plan? {
+  check(cellar, proposal) catch _ { none }
 }
 
 proof fn level_is_wine_and_sediment(tanks: [Contents]) {

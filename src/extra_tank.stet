@@ -84,7 +84,7 @@ fn is_planned(cellar: Cellar, taken: [Size], care: Care, effort: Int) -> Bool {
 
   hired = cellar.hiring(taken)
   match care {
-    :quick => planner.propose(hired, effort / 8) is not none
-    :thorough => planner.decide(hired, effort) is :planned(_)
+    :quick => planner.propose(hired, effort / 8, :quick) is not none
+    :thorough => planner.propose(hired, effort, :full) is not none
   }
 }

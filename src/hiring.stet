@@ -76,7 +76,7 @@ fn retried_with_offers(cellar: Cellar, take choice: Choice, effort: Int) -> Choi
 
   if cellar.offers.is_empty() or not choice.taken.is_empty() { return choice }
   for stricter in approvals.stricter_than(cellar, approvals.used_by(cellar, choice.plan)) {
-    if not blockers.find(stricter, effort / 10).is_empty() { continue }
+    if not planner.find_blockers(stricter, effort).is_empty() { continue }
     whole = given_just(stricter, cellar.offer_ids(), effort)
 
     // Going through the sets of offers can take a minute, which is too long to do for each wine.
@@ -88,7 +88,7 @@ fn retried_with_offers(cellar: Cellar, take choice: Choice, effort: Int) -> Choi
 
     other = found else continue
     if not other.taken.is_empty() { continue }
-    plan = planner.audited(choice.cellar, other.plan.days.map(day => day.steps))
+    plan = planner.audited(choice.cellar, other.plan.daily_steps())
     return retried_with_offers(cellar, trimmed(cellar, Choice { ..choice, plan }, effort), effort)
   }
 
@@ -129,7 +129,7 @@ fn given_just(cellar: Cellar, offers: [Size], effort: Int) -> Choice? {
   claim if result is some(choice) { choice.is_for(cellar) }
 
   hired = cellar.hiring(offers)
-  :planned(plan) = planner.decide(hired, effort) else return none
+  plan = try planner.propose(hired, effort, :full)
   trimmed(cellar, Choice { taken: offers, cellar: hired, plan }, effort)
 }
 
@@ -167,7 +167,7 @@ fn first_with_plan(cellar: Cellar, sets: [List<Size>], effort: Int) -> Choice? {
 
   // The batches are large, since many sets are ruled out with no search.
   (at, plan) = try batches.first_found(sets, batch_size: 8, set => {
-    planner.propose(cellar.hiring(set), effort_each)
+    planner.propose(cellar.hiring(set), effort_each, :quick)
   })
 
   trimmed(cellar, Choice { taken: sets[at], cellar: cellar.hiring(sets[at]), plan }, effort)

@@ -32,7 +32,7 @@ fn without_tank(smaller: Cellar, plan: Plan, tank: TankId) -> Plan? {
     day.steps.filter(step => not step.tanks().has(tank)).map(step => renumbered(step, tank))
   })
 
-  rest = audit.check(smaller, days) catch _ { return none }
+  rest = try audit.accepted(smaller, days)
   if not plan.days.any(day => day.steps.has(:wash(tank))) { return rest }
 
   // The tank's wash is now spare, so it may go to another.

@@ -4,7 +4,7 @@ import ./audit { Plan }
 import ./batches
 import ./blockers { Blocker }
 import ./cellar { Cellar, Contents, Liters, max_liters }
-import ./search { Outcome, Proposal }
+import ./search
 import ./steps { Step }
 
 pub type Verdict =
@@ -33,41 +33,52 @@ pub fn Remedy.applied_to(self, cellar: Cellar) -> Cellar {
 // This is a few seconds of searching. A large cellar has more moves, and needs more of them.
 pub fn usual_effort(cellar: Cellar) -> Int { 200_000_000 + 5_000 * cellar.tanks.size.pow(2) }
 
+// Blockers are looked for before every search, so that has to be cheap. One that's missed only
+// leaves the search to fail.
+fn effort_for_blockers(effort: Int) -> Int { effort / 10 }
+
+// Up to three remedies are tried, and together they take less than the search that failed.
+fn effort_per_remedy(effort: Int) -> Int { effort / 4 }
+
+// Every method looks for blockers, and searches if there are none. This is all that they differ in.
+// `retry` is for a cellar with less blending, whose caller tries the wines apart once for them all.
+pub table Method | tries_wines_apart_first: Bool | looks_for_remedy: Bool {
+  full           | true                          | true
+  quick          | true                          | false
+  retry          | false                         | true
+}
+
 // A plan may blend more than it has to, until it's been through `with_less_blending`.
-pub fn decide(cellar: Cellar, effort: Int) -> Verdict {
+pub fn decide(cellar: Cellar, effort: Int, method: Method = :full) -> Verdict {
   claim if result is :planned(plan) { plan.is_for(cellar) }
   claim if result is :impossible(reasons) { not audit.has_plan(cellar) and not reasons.is_empty() }
   claim if result is :not_found(_, some(remedy)) { audit.has_plan(remedy.applied_to(cellar)) }
 
-  reasons = blockers.find(cellar, effort / 10)
+  reasons = find_blockers(cellar, effort)
   if not reasons.is_empty() { return :impossible(reasons) }
 
-  verdict_on(cellar, search_blending_last(cellar, effort), effort)
-}
-
-// Only looks for a plan, and not for what blocked one. It's quicker than `decide`.
-pub fn propose(cellar: Cellar, effort: Int) -> Plan? {
-  claim if result is some(plan) { plan.is_for(cellar) }
-
-  if not blockers.find(cellar, effort / 10).is_empty() { return none }
-  :found(proposal) = search_blending_last(cellar, effort) else return none
-  audited(cellar, proposal.days)
-}
-
-// Blending can't be undone, so it's only tried when the wines can't be kept apart.
-fn search_blending_last(cellar: Cellar, effort: Int) -> Outcome {
-  unblended = Cellar { ..cellar, blends: [] }
-  if not cellar.blends.is_empty() and search_unless_blocked(unblended, effort) is some(proposal) {
-    return :found(proposal)
+  // Blending can't be undone, so it's only tried when the wines can't be kept apart.
+  if method.tries_wines_apart_first and not cellar.blends.is_empty() {
+    apart = decide(Cellar { ..cellar, blends: [] }, effort, :quick)
+    if apart is :planned(plan) { return :planned(audited(cellar, plan.daily_steps())) }
   }
 
-  search.run(cellar, effort)
+  match search.run(cellar, effort) {
+    :found(proposal) => :planned(audited(cellar, proposal.days))
+    :stuck(closest) if method.looks_for_remedy => look_for_remedy(cellar, closest, effort)
+    :stuck(closest) => :not_found(closest, none)
+  }
 }
 
-fn search_unless_blocked(cellar: Cellar, effort: Int) -> Proposal? {
-  if not blockers.find(cellar, effort / 10).is_empty() { return none }
-  :found(proposal) = search.run(cellar, effort) else return none
-  proposal
+// This is `decide`, for a caller to whom it doesn't matter what blocked a plan.
+pub fn propose(cellar: Cellar, effort: Int, method: Method) -> Plan? {
+  claim if result is some(plan) { plan.is_for(cellar) }
+
+  if decide(cellar, effort, method) is :planned(plan) { plan } else { none }
+}
+
+pub fn find_blockers(cellar: Cellar, effort: Int) -> List<Blocker> {
+  blockers.find(cellar, effort_for_blockers(effort))
 }
 
 // One wine's need for a blend is no reason to blend another. So this looks for a plan with only the
@@ -80,9 +91,9 @@ pub fn with_less_blending(cellar: Cellar, first: Plan, effort: Int) -> List<Plan
   loop {
     // The batches are small, since a search that fails holds up the rest of its batch for long.
     stricter = approvals.stricter_than(cellar, used)
-    found = batches.first_found(stricter, batch_size: 4, each => search_fully(each, effort))
-    (failures, days) = found else break
-    plan = audited(cellar, days)
+    found = batches.first_found(stricter, batch_size: 4, each => propose(each, effort, :retry))
+    (failures, less_blended) = found else break
+    plan = audited(cellar, less_blended.daily_steps())
 
     // The approvals that couldn't be left out go to the back, to be tried again after the others.
     now = approvals.used_by(cellar, plan)
@@ -93,41 +104,26 @@ pub fn with_less_blending(cellar: Cellar, first: Plan, effort: Int) -> List<Plan
   plans
 }
 
-// Tries as hard as `decide` would if these were the only blends in the file.
-fn search_fully(cellar: Cellar, effort: Int) -> List<List<Step>>? {
-  if not blockers.find(cellar, effort / 10).is_empty() { return none }
-  :planned(plan) = verdict_on(cellar, search.run(cellar, effort), effort) else return none
-  plan.days.map(day => day.steps)
-}
-
-fn verdict_on(cellar: Cellar, outcome: Outcome, effort: Int) -> Verdict {
-  match outcome {
-    :found(proposal) => :planned(audited(cellar, proposal.days))
-    :stuck(closest) => look_for_remedy(cellar, closest, effort / 4)
-  }
-}
-
 pub fn audited(cellar: Cellar, days: [List<Step>]) -> Plan {
   audit.check(cellar, days) catch breach { panic("the search broke a rule: {breach}") }
 }
 
-// Searches again with more days, and then with higher daily limits. By luck, that can turn up a
-// plan that doesn't need them after all.
+// Searches again with more days, and then with higher daily limits.
 fn look_for_remedy(cellar: Cellar, closest: [Contents], effort: Int) -> Verdict {
   for eased in [
     with_more_days(cellar),
     with_limits_times(cellar, 2),
     with_limits_times(cellar, 8),
   ] {
-    :found(proposal) = search.run(eased, effort) else continue
+    :found(proposal) = search.run(eased, effort_per_remedy(effort)) else continue
     days = without_spare_days(eased, proposal.days)
-    _ = audit.check(cellar, days) catch _ {
-      remedy = remedy_for(cellar, days)
-      _ = audited(remedy.applied_to(cellar), days)  // The user will be told that this works.
-      return :not_found(closest, remedy)
-    }
 
-    return :planned(audited(cellar, days))
+    // By luck, the plan may need no remedy after all.
+    if audit.accepted(cellar, days) is some(plan) { return :planned(plan) }
+
+    remedy = remedy_for(cellar, days)
+    _ = audited(remedy.applied_to(cellar), days)  // The user will be told that this works.
+    return :not_found(closest, remedy)
   }
 
   :not_found(closest, none)
@@ -147,8 +143,7 @@ fn with_limits_times(cellar: Cellar, factor: Size) -> Cellar {
 
 // A plan may end with days that only wash tanks that nothing needs.
 fn without_spare_days(cellar: Cellar, take days: List<List<Step>>) -> List<List<Step>> {
-  while not days.is_empty() {
-    _ = audit.check(cellar, days[..days.size - 1]) catch _ { break }
+  while not days.is_empty() and audit.accepted(cellar, days[..days.size - 1]) is not none {
     days.truncate(days.size - 1)
   }
 
