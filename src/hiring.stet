@@ -3,11 +3,11 @@ import parallel
 import ./approvals
 import ./audit
 import ./batches
+import ./blending
 import ./blockers { Blocker }
 import ./cellar { Cellar, Contents, Liters }
 import ./choice { Choice }
 import ./extra_tank
-import ./idle_tanks
 import ./planner { Remedy }
 import ./preference { dearest_first, most_to_compare, winner }
 import ./proofs/more_tanks
@@ -38,7 +38,7 @@ pub fn decide(cellar: Cellar, effort: Int) -> Decision {
   own = cellar.hiring([])
   alone = planner.decide(own, effort)
   if alone is :planned(plan) {
-    choice = trimmed(cellar, Choice { taken: [], cellar: own, plan }, effort)
+    choice = blending.reduced(cellar, Choice { taken: [], cellar: own, plan }, effort)
     return :planned(retried_with_offers(cellar, choice, effort))
   }
 
@@ -48,7 +48,7 @@ pub fn decide(cellar: Cellar, effort: Int) -> Decision {
   with_all = if all.is_empty() { copy alone } else { planner.decide(hired, effort) }
   match with_all {
     :planned(plan) => {
-      whole = trimmed(cellar, Choice { taken: all, cellar: hired, plan }, effort)
+      whole = blending.reduced(cellar, Choice { taken: all, cellar: hired, plan }, effort)
       choice = best_choice(cellar, whole, must_hire, effort) else whole
       :planned(retried_with_offers(cellar, choice, effort))
     }
@@ -89,7 +89,11 @@ fn retried_with_offers(cellar: Cellar, take choice: Choice, effort: Int) -> Choi
     other = found else continue
     if not other.taken.is_empty() { continue }
     plan = planner.audited(choice.cellar, other.plan.daily_steps())
-    return retried_with_offers(cellar, trimmed(cellar, Choice { ..choice, plan }, effort), effort)
+    return retried_with_offers(
+      cellar,
+      blending.reduced(cellar, Choice { ..choice, plan }, effort),
+      effort,
+    )
   }
 
   choice
@@ -130,7 +134,7 @@ fn given_just(cellar: Cellar, offers: [Size], effort: Int) -> Choice? {
 
   hired = cellar.hiring(offers)
   plan = try planner.propose(hired, effort, :full)
-  trimmed(cellar, Choice { taken: offers, cellar: hired, plan }, effort)
+  blending.reduced(cellar, Choice { taken: offers, cellar: hired, plan }, effort)
 }
 
 // Tries each set of these offers but the empty one and the whole. The search may miss a plan with
@@ -170,22 +174,9 @@ fn first_with_plan(cellar: Cellar, sets: [List<Size>], effort: Int) -> Choice? {
     planner.propose(cellar.hiring(set), effort_each, :quick)
   })
 
-  trimmed(cellar, Choice { taken: sets[at], cellar: cellar.hiring(sets[at]), plan }, effort)
-}
-
-// Leaves out the blending and the tanks that it can. Price comes first, so a plan with less
-// blending is passed over if it needs a tank that an earlier one didn't.
-fn trimmed(cellar: Cellar, take choice: Choice, effort: Int) -> Choice {
-  claim if (old choice).is_for(cellar) { result.is_for(cellar) }
-
-  loop {
-    var best = idle_tanks.struck_out(cellar, choice)
-    for plan in planner.with_less_blending(choice.cellar, choice.plan, effort) {
-      other = idle_tanks.struck_out(cellar, Choice { ..choice, plan })
-      if not preference.outranks(cellar, best.taken, other.taken) { best = other }
-    }
-
-    if best.taken == choice.taken { return best }
-    choice = best  // With fewer tanks, the search may find less blending that it missed before.
-  }
+  blending.reduced(
+    cellar,
+    Choice { taken: sets[at], cellar: cellar.hiring(sets[at]), plan },
+    effort,
+  )
 }

@@ -1,11 +1,10 @@
 import random
 import ./audit { Plan }
 import ./cellar { Blend, Hire, Liters, Tank, TankId, WineId }
-import ./choice { blend_or_hire, hired_for, topping_up }
 import ./model
 import ./planted { tight_cellar }
 import ./report
-import ./samples { hire, offered, pump, tiny_cellar_with_offers }
+import ./samples { hire, offered, tiny_cellar_with_offers }
 
 const test_effort = 3_000_000
 
@@ -210,13 +209,6 @@ test "nothing is blended if the file without its blends gets a plan that hires n
   }
 
   expect compared > 3
-}
-
-test "a plan that hires nothing isn't given up for one that hires and blends less" {
-  cellar = blend_or_hire(each(0, 400))
-  blended = hired_for(cellar, topping_up())
-  expect planner.with_less_blending(blended.cellar, blended.plan, test_effort).size == 1
-  expect trimmed(cellar, blended, test_effort).taken == []
 }
 
 test "a plan that hires nothing is printed, even if it was only found because of an offer" {

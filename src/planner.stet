@@ -1,7 +1,5 @@
 // Decides for one set of tanks: a plan that has passed the audit, or what blocked one.
-import ./approvals
 import ./audit { Plan }
-import ./batches
 import ./blockers { Blocker }
 import ./cellar { Cellar, Contents, Liters, max_liters }
 import ./search
@@ -48,7 +46,7 @@ pub table Method | tries_wines_apart_first: Bool | looks_for_remedy: Bool {
   retry          | false                         | true
 }
 
-// A plan may blend more than it has to, until it's been through `with_less_blending`.
+// A plan may blend more than it has to, until it's been through `blending.reduced`.
 pub fn decide(cellar: Cellar, effort: Int, method: Method = :full) -> Verdict {
   claim if result is :planned(plan) { plan.is_for(cellar) }
   claim if result is :impossible(reasons) { not audit.has_plan(cellar) and not reasons.is_empty() }
@@ -79,29 +77,6 @@ pub fn propose(cellar: Cellar, effort: Int, method: Method) -> Plan? {
 
 pub fn find_blockers(cellar: Cellar, effort: Int) -> List<Blocker> {
   blockers.find(cellar, effort_for_blockers(effort))
-}
-
-// One wine's need for a blend is no reason to blend another. So this looks for a plan with only the
-// rest of the blending, until there's no wine that it can leave out. It returns each one that it
-// finds, so the last blends least.
-pub fn with_less_blending(cellar: Cellar, first: Plan, effort: Int) -> List<Plan> {
-  claim every plan in result { plan.is_for(cellar) }
-
-  var used = approvals.used_by(cellar, first), plans = List<Plan>()
-  loop {
-    // The batches are small, since a search that fails holds up the rest of its batch for long.
-    stricter = approvals.stricter_than(cellar, used)
-    found = batches.first_found(stricter, batch_size: 4, each => propose(each, effort, :retry))
-    (failures, less_blended) = found else break
-    plan = audited(cellar, less_blended.daily_steps())
-
-    // The approvals that couldn't be left out go to the back, to be tried again after the others.
-    now = approvals.used_by(cellar, plan)
-    used = Set.of(used[min(failures, used.size)..] + now).keys().filter(each => now.has(each))
-    plans.push(plan)
-  }
-
-  plans
 }
 
 pub fn audited(cellar: Cellar, days: [List<Step>]) -> Plan {
