@@ -1,6 +1,6 @@
 import random
-import ./audit { Plan }
 import ./cellar { Blend, Hire, Liters, Tank, TankId, WineId }
+import ./decision { decide }
 import ./model
 import ./planted { tight_cellar }
 import ./report

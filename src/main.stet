@@ -3,8 +3,8 @@ import io
 import system
 import ./cellar { Cellar }
 import ./cellar_file
+import ./decision
 import ./explain
-import ./hiring
 import ./planner
 import ./report
 
@@ -54,7 +54,7 @@ fn plan_transfers(file: cli.FileOrDash) -> u8 {
   bytes = read_cellar_file(file) catch e { return report_error(:bad_input, "{e}") }
   cellar = cellar_file.parse(bytes) catch e { return report_error(:bad_input, e.text()) }
 
-  (output, exit) = match hiring.decide(cellar, planner.usual_effort(cellar)) {
+  (output, exit) = match decision.decide(cellar, planner.usual_effort(cellar)) {
     :planned(choice) => (report.plan(choice.cellar, choice.plan), Exit.planned)
     :impossible(reasons, tank) => (explain.impossible(cellar, reasons, tank), Exit.blocked)
     :not_found(closest, remedy, tank) =>

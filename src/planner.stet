@@ -57,7 +57,7 @@ pub fn decide(cellar: Cellar, effort: Int, method: Method = :full) -> Verdict {
 
   // Blending can't be undone, so it's only tried when the wines can't be kept apart.
   if method.tries_wines_apart_first and not cellar.blends.is_empty() {
-    apart = decide(Cellar { ..cellar, blends: [] }, effort, :quick)
+    apart = decide(without_blends(cellar), effort, :quick)
     if apart is :planned(plan) { return :planned(audited(cellar, plan.daily_steps())) }
   }
 
@@ -103,6 +103,8 @@ fn look_for_remedy(cellar: Cellar, closest: [Contents], effort: Int) -> Verdict 
 
   :not_found(closest, none)
 }
+
+fn without_blends(cellar: Cellar) -> Cellar { Cellar { ..cellar, blends: [] } }
 
 fn with_more_days(cellar: Cellar) -> Cellar {
   Remedy.more_days(cellar.workdays.size + 30 + 2 * cellar.tanks.size).applied_to(cellar)
