@@ -5,8 +5,11 @@ import unicode
 import ./cellar { Blend, Cellar, Contents, Hire, Liters, Tank, TankId, WineId }
 import ./words { LongNames, Mistake, Percent, Words }
 
-data TankLine { name: Text, capacity: Liters, min_fill: Percent?, contents: Contents }
-data OfferLine { line: Int, name: Text, capacity: Liters, min_fill: Percent?, hire: Hire }
+// How both a `tank` line and a `hire` line begin.
+data Vessel { name: Text, capacity: Liters, min_fill: Percent? }
+
+data TankLine { vessel: Vessel, contents: Contents }
+data OfferLine { line: Int, vessel: Vessel, hire: Hire }
 data RackLine { line: Int, tank: Text, loss: Liters }
 data LeaveLine { line: Int, tank: Text }
 
@@ -100,35 +103,37 @@ fn Draft.read_setting(edit self, keyword: Str, edit words: Words) {
   }
 }
 
-fn Draft.read_tank(edit self, edit words: Words) {
+// `earlier` has the lines of the same kind, whose names it mustn't repeat.
+fn read_vessel<Line>(edit words: Words, kind: Str, earlier: Map<Text, Line>) -> Vessel {
   name = words.name("a tank's name")
-  key = unicode.name_key(name)
-  if @tanks.has(key) { fail words.mistake("there's already a tank {name}") }
+  if earlier.has(unicode.name_key(name)) { fail words.mistake("there's already {kind} {name}") }
 
   capacity = words.number("a size in liters", 1)
   min_fill: Percent? = if words.accept("min-fill") { words.percent() } else { none }
+  Vessel { name, capacity, min_fill }
+}
+
+fn Vessel.key(self) -> Text { unicode.name_key(@name) }
+
+fn Draft.read_tank(edit self, edit words: Words) {
+  vessel = read_vessel(edit words, "a tank", @tanks)
   var contents = Contents.clean
   if words.accept("dirty") {
     contents = :dirty(none)
   } else if words.accept("holds") {
     liters = words.number("liters of wine", 1)
-    if liters > capacity {
-      fail words.mistake("{name} can't hold more than its {capacity} liters")
+    if liters > vessel.capacity {
+      fail words.mistake("{vessel.name} can't hold more than its {vessel.capacity} liters")
     }
 
     contents = :filled(@wine_id(words.wine_name("a wine's name")), liters)
   }
 
-  @tanks[key] = TankLine { name, capacity, min_fill, contents }
+  @tanks[vessel.key()] = TankLine { vessel, contents }
 }
 
 fn Draft.read_offer(edit self, edit words: Words) {
-  name = words.name("a tank's name")
-  key = unicode.name_key(name)
-  if @offers.has(key) { fail words.mistake("there's already an offer {name}") }
-
-  capacity = words.number("a size in liters", 1)
-  min_fill: Percent? = if words.accept("min-fill") { words.percent() } else { none }
+  vessel = read_vessel(edit words, "an offer", @offers)
   words.keyword("from")
   from = words.date()
   until: time.Date? = if words.accept("until") { words.date() } else { none }
@@ -138,7 +143,7 @@ fn Draft.read_offer(edit self, edit words: Words) {
 
   words.keyword("price")
   hire = Hire { from, until, price: words.number("a price", 0) }
-  @offers[key] = OfferLine { line: words.line, name, capacity, min_fill, hire }
+  @offers[vessel.key()] = OfferLine { line: words.line, vessel, hire }
 }
 
 fn Draft.read_blend(edit self, edit words: Words) {
@@ -185,7 +190,9 @@ fn Draft.wine_id(edit self, name: Str) -> WineId {
 
 fn Draft.check_quotes(self, last_line: Int) {
   wines = LongNames(@wines)
-  tanks = LongNames(@tanks.map((_, tank) => tank.name) + @offers.map((_, offer) => offer.name))
+  tanks = LongNames(
+    @tanks.map((_, tank) => tank.vessel.name) + @offers.map((_, offer) => offer.vessel.name)
+  )
   for naming in @namings {
     match naming {
       :wines(words) | :tank(words) if words.line > last_line => return
@@ -210,10 +217,7 @@ fn Draft.into_cellar(edit self) -> Cellar {
   harvest_day = @harvest else fail missing("harvest")
   start = @start else fail missing("start")
   Cellar {
-    tanks: @tanks.map((_, tank) => {
-      minimum = minimum_liters(tank.capacity, tank.min_fill else min_fill)
-      Tank { name: tank.name, capacity: tank.capacity, minimum }
-    }),
+    tanks: @tanks.map((_, tank) => tank.vessel.tank(min_fill)),
     start: @tanks.map((_, tank) => tank.contents),
     wines: @wines,
     blends: @blends.map(((_, blend)) => blend),
@@ -234,16 +238,21 @@ fn Draft.offered_tank(
   start: time.Date,
   harvest: time.Date,
 ) -> Tank {
-  OfferLine { line, name, capacity, hire, .. } = offer
-  if @tanks.has(unicode.name_key(name)) {
-    fail Mistake { line, message: "there's already a tank {name}" }
+  OfferLine { line, vessel, hire } = offer
+  if @tanks.has(vessel.key()) {
+    fail Mistake { line, message: "there's already a tank {vessel.name}" }
   }
 
   if hire.from < start or (hire.until else hire.from) >= harvest {
     fail Mistake { line, message: "a hire's dates have to be from start to the day before harvest" }
   }
 
-  Tank { name, capacity, minimum: minimum_liters(capacity, offer.min_fill else min_fill), hire }
+  Tank { ..vessel.tank(min_fill), hire }
+}
+
+fn Vessel.tank(self, usual_min_fill: Percent) -> Tank {
+  minimum = minimum_liters(@capacity, @min_fill else usual_min_fill)
+  Tank { name: @name, capacity: @capacity, minimum }
 }
 
 fn minimum_liters(capacity: Liters, min_fill: Percent) -> Liters {
@@ -276,25 +285,25 @@ fn Draft.check_blend_nesting(self) {
   }
 }
 
+// Finds the tank that a line asks to have `treated`, such as "racked". An offer won't do.
+fn Draft.own_tank(self, line: Int, name: Str, treated: Str) -> TankId {
+  key = unicode.name_key(name)
+  if @tanks.position(key) is some(id) { return id }
+  offer = @offers.get(key) else fail Mistake { line, message: "there's no tank {name}" }
+  fail Mistake { line, message: "{offer.vessel.name} is for hire, so it can't be {treated}" }
+}
+
 fn Draft.mark_sediment(edit self, rack: RackLine) {
   line = rack.line
-  key = unicode.name_key(rack.tank)
-  if @offers.get(key) is some(offer) and not @tanks.has(key) {
-    fail Mistake { line, message: "{offer.name} is for hire, so it can't be racked" }
-  }
-
-  edit tank = @tanks.get(key) else fail Mistake { line, message: "there's no tank {rack.tank}" }
-  if tank.contents.needs_racking() {
-    fail Mistake { line, message: "{tank.name} is racked twice" }
-  }
+  id = @own_tank(line, rack.tank, "racked")
+  edit tank = @tanks.value_at(id)
+  name = tank.vessel.name
+  if tank.contents.needs_racking() { fail Mistake { line, message: "{name} is racked twice" } }
 
   :filled(wine, liters) = tank.contents
-    else fail Mistake { line, message: "{tank.name} is empty, so it can't be racked" }
+    else fail Mistake { line, message: "{name} is empty, so it can't be racked" }
   if rack.loss >= liters {
-    fail Mistake {
-      line,
-      message: "the loss has to be less than the {liters} liters in {tank.name}",
-    }
+    fail Mistake { line, message: "the loss has to be less than the {liters} liters in {name}" }
   }
 
   tank.contents = :on_sediment(wine, liters - rack.loss, rack.loss)
@@ -309,14 +318,9 @@ fn Draft.tanks_left_alone(self) -> Set<TankId> {
 
   var left = Set<TankId>()
   for LeaveLine { line, tank } in @leaves {
-    key = unicode.name_key(tank)
-    if @offers.get(key) is some(offer) and not @tanks.has(key) {
-      fail Mistake { line, message: "{offer.name} is for hire, so it can't be left alone" }
-    }
-
-    id = @tanks.position(key) else fail Mistake { line, message: "there's no tank {tank}" }
+    id = @own_tank(line, tank, "left alone")
     if not left.add(id) {
-      fail Mistake { line, message: "{@tanks[key].name} is already left alone" }
+      fail Mistake { line, message: "{@tanks.value_at(id).vessel.name} is already left alone" }
     }
   }
 
