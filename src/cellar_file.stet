@@ -3,7 +3,8 @@ import graph
 import time
 import unicode
 import ./cellar { Blend, Cellar, Contents, Hire, Liters, Tank, TankId, WineId }
-import ./words { LongNames, Mistake, Percent, Words }
+import ./quotes { Mention }
+import ./words { Mistake, Percent, Words }
 
 // How both a `tank` line and a `hire` line begin.
 data Vessel { name: Text, capacity: Liters, min_fill: Percent? }
@@ -12,9 +13,6 @@ data TankLine { vessel: Vessel, contents: Contents }
 data OfferLine { line: Int, vessel: Vessel, hire: Hire }
 data RackLine { line: Int, tank: Text, loss: Liters }
 data LeaveLine { line: Int, tank: Text }
-
-// The rest of a line, in which a name that lacks its quotes could be taken for another.
-type Naming = wines(Words) | tank(Words)
 
 // What's been read so far. Its maps are keyed by unicode.name_key, so that case doesn't matter.
 data Draft {
@@ -25,7 +23,7 @@ data Draft {
   racks: List<RackLine> = [],
   leaves: List<LeaveLine> = [],
   blends: List<(Int, Blend)> = [],  // Each has its line.
-  namings: List<Naming> = [],
+  mentions: List<Mention> = [],
   closed_dates: Set<time.Date> = Set(),
   closed_weekdays: Set<Int> = Set(),
   settings_given: Set<Text> = Set(),
@@ -54,7 +52,9 @@ pub fn parse(bytes: [u8]) -> Cellar {
     }
   }
 
-  draft.check_quotes(last_line: first_mistake?.line else lines.size)
+  last_line = first_mistake?.line else lines.size
+  draft.mentions.retain(mention => mention.words.line <= last_line)
+  quotes.check(draft.mentions, draft.wines, draft.vessel_names())
   if first_mistake is some(mistake) { fail mistake }
   draft.into_cellar()
 }
@@ -72,7 +72,7 @@ fn Draft.read_line(edit self, line: Int, text: Str) {
       @racks.push(RackLine { line: words.line, tank, loss: words.number("a loss in liters", 0) })
     }
     "leave" => {
-      @namings.push(:tank(words))
+      @mentions.push(Mention { subject: :tank, words })
       @leaves.push(LeaveLine { line: words.line, tank: words.name("a tank's name") })
     }
     "blend" => @read_blend(edit words)
@@ -126,7 +126,7 @@ fn Draft.read_tank(edit self, edit words: Words) {
       fail words.mistake("{vessel.name} can't hold more than its {vessel.capacity} liters")
     }
 
-    contents = :filled(@wine_id(words.wine_name("a wine's name")), liters)
+    contents = :filled(@wine_id(quotes.read_wine(edit words)), liters)
   }
 
   @tanks[vessel.key()] = TankLine { vessel, contents }
@@ -147,19 +147,16 @@ fn Draft.read_offer(edit self, edit words: Words) {
 }
 
 fn Draft.read_blend(edit self, edit words: Words) {
-  wine = @wine_id(words.wine_name("the blend's name"))
+  wine = @wine_id(quotes.read_wine(edit words, "the blend's name"))
   if @blends.any(((_, blend)) => blend.wine == wine) {
     fail words.mistake("there's already a blend {@wines[wine]}")
   }
 
   words.keyword("of")
-  naming = Naming.wines(words)
+  @mentions.push(Mention { subject: :wines, words })
   var parts = List<WineId>()
-  while not words.is_done() {
-    parts.push_unique(@wine_id(words.wine_name("a wine's name")))
-  }
+  while not words.is_done() { parts.push_unique(@wine_id(quotes.read_wine(edit words))) }
 
-  @namings.push(naming)  // It's left until now, so that `wine_name` is the first to ask for quotes.
   if parts.size < 2 {
     fail words.mistake("a blend needs two or more different wines")
   }
@@ -188,18 +185,8 @@ fn Draft.wine_id(edit self, name: Str) -> WineId {
   id
 }
 
-fn Draft.check_quotes(self, last_line: Int) {
-  wines = LongNames(@wines)
-  tanks = LongNames(
-    @tanks.map((_, tank) => tank.vessel.name) + @offers.map((_, offer) => offer.vessel.name)
-  )
-  for naming in @namings {
-    match naming {
-      :wines(words) | :tank(words) if words.line > last_line => return
-      :wines(words) => words.check_quotes(wines)
-      :tank(words) => words.check_quotes(tanks)
-    }
-  }
+fn Draft.vessel_names(self) -> List<Text> {
+  @tanks.map((_, tank) => tank.vessel.name) + @offers.map((_, offer) => offer.vessel.name)
 }
 
 fn missing(keyword: Str) -> Mistake {

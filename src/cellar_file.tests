@@ -306,3 +306,19 @@ test "a line is refused just when its bare words spell a longer name, wherever t
 
   expect refused > 20 and accepted > 100
 }
+
+// The blend is line 7, and a later line names the wine "a b".
+fn mistake_in_parts(parts: Str) -> Text {
+  mistake_in("blend X of {parts}\n" + short_names + `tank C 5 holds 5 "a b"`)
+}
+
+const spells_a_b = `line 7: put quotes around "a b" if it's one name, or else around each name`
+
+test mistake_in_parts {
+  "a b"               => spells_a_b
+  "a b X"             => spells_a_b
+  `a b "é" # a note`  => spells_a_b
+  "a b # a note"      => "line 7: put quotes around a wine's name if a # comes next"
+  `a b ""`            => `line 7: expected a wine's name, but found ""`
+  "a\nblend Y of a b" => "line 7: a blend needs two or more different wines"
+}

@@ -1,6 +1,5 @@
 // Splits one line of a cellar file into words, and reads them from left to right.
 import time
-import unicode
 import ./cellar { Liters, max_liters }
 
 // `line` is none if the mistake is in the file as a whole.
@@ -12,10 +11,14 @@ pub Mistake is Shown {
   }
 }
 
-data Word { text: Text, is_quoted: Bool }
+pub data Word { text: Text, is_quoted: Bool }
 
 // `comment` begins with its #.
-pub type Words { pub readonly line: Int, unread: Deque<Word>, comment: Text = "" }
+pub type Words {
+  pub readonly line: Int,
+  pub readonly unread: Deque<Word>,
+  pub readonly comment: Text = "",
+}
 
 // An editor may show these as the end of a line, so a comment mustn't silently run on past one.
 fn is_line_break(char: Char) -> Bool {
@@ -84,43 +87,6 @@ pub fn Words.name(edit self, wanted: Str) -> Text {
   }
 
   word.trim()
-}
-
-// Nobody can tell `Lot # 5` from `Lot` and a comment, and a wrong guess could mix two wines.
-pub fn Words.wine_name(edit self, wanted: Str) -> Text {
-  if not @comment.is_empty() and @unread.size == 1 and not @unread[0].is_quoted {
-    fail @mistake("put quotes around a wine's name if a # comes next")
-  }
-
-  @name(wanted)
-}
-
-// Neither case nor the space between words matters.
-fn spelling(text: Str) -> List<Text> { text.words().map(word => unicode.name_key(word)) }
-
-data LongName { text: Text, spelling: List<Text> }
-
-// The names that have two or more words.
-pub type LongNames { by_first_word: Map<Text, List<LongName>> }
-
-pub fn LongNames.new(names: [Text]) -> LongNames {
-  long = names
-    .map(text => LongName { text, spelling: spelling(text) })
-    .filter(name => name.spelling.size > 1)
-  LongNames { by_first_word: long.group_by(name => copy name.spelling[0]) }
-}
-
-// Fails if unread words with no quotes spell one of the names. They may run on into the comment.
-pub fn Words.check_quotes(self, names: LongNames) {
-  // A quoted word is a gap, which is in no spelling.
-  bare = @unread.map(word => if word.is_quoted { " " } else { unicode.name_key(word.text) })
-  line = bare + spelling(@comment)
-  for at, word in bare {
-    alike = names.by_first_word.get(word) else continue
-    name = alike.first_where(each => line[at..].first_items(each.spelling.size) == each.spelling)
-      else continue
-    fail @mistake("put quotes around \"{name.text}\" if it's one name, or else around each name")
-  }
 }
 
 // Reads a number of liters, or any other whole number in the same range.
