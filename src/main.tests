@@ -20,9 +20,27 @@ test "input that can't be used exits with 2, and prints no orders" with scenario
 const cooperative: [u8] = embed "../examples/cooperative.txt"
 const cooperative_orders: [u8] = embed "golden/cooperative.out"
 
-const settings = "start 2027-09-01\nharvest 2027-09-04\nmin-fill 90%\npump 2000\nwashes 2\n"
+// The first five lines of a cellar file.
+data Settings {
+  start: Text = "2027-09-02",
+  harvest: Text,
+  min_fill: Int = 95,
+  pump: Int = 20000,
+  washes: Int = 2,
+}
 
-fn run_on(lines: Str) -> CommandResult { run_command("-", input: settings + lines) }
+const one_day = Settings { harvest: "2027-09-03" }
+const two_days = Settings { harvest: "2027-09-04" }
+const until_monday = Settings { harvest: "2027-09-06" }
+const until_tuesday = Settings { harvest: "2027-09-07" }
+const slow_pump = Settings { start: "2027-09-01", harvest: "2027-09-04", min_fill: 90, pump: 2000 }
+
+// The first of these lines is line 6.
+fn Settings.run(self, lines: Str) -> CommandResult {
+  period = "start {@start}\nharvest {@harvest}\n"
+  limits = "min-fill {@min_fill}%\npump {@pump}\nwashes {@washes}\n"
+  run_command("-", input: period + limits + lines)
+}
 
 test "the example prints its work orders, the map and the accounts" with scenarios {
   with_tool(() => {
@@ -33,7 +51,7 @@ test "the example prints its work orders, the map and the accounts" with scenari
 
 test "a cellar that's ready still gets its map" with scenarios {
   with_tool(() => {
-    result = run_on("room 0\ntank A 1000 holds 999 Red")
+    result = slow_pump.run("room 0\ntank A 1000 holds 999 Red")
     expect result.exit_code == 0 and result.stdout.starts_with("There's no work to do.\n")
     expect result.stdout.contains("  A     1,000 L  999 L  [######### ]   99%  Red\n")
   })
@@ -42,7 +60,7 @@ test "a cellar that's ready still gets its map" with scenarios {
 test "a tank that there's no time to wash is marked on the map" with scenarios {
   with_tool(() => {
     tanks = List.filled_by(7, id => "tank T{id} {100 + id} dirty\n").join("")
-    result = run_on("room 0\n" + tanks)
+    result = slow_pump.run("room 0\n" + tanks)
     expect result.stdout.contains("  T0    100 L         [          ]        empty, not washed\n")
     expect result.stdout.count("ready for the harvest") == 6
   })
@@ -52,7 +70,7 @@ const remnants = "room 0\ntank A 1000 holds 600 Merlot\ntank B 1000 holds 350 Sy
 
 test "two remnants share a tank, but only if their blend is approved" with scenarios {
   with_tool(() => {
-    result = run_on(remnants + "blend Rouge of Merlot Syrah")
+    result = slow_pump.run(remnants + "blend Rouge of Merlot Syrah")
     expect result.exit_code == 0
     expect result.stdout.contains("1.  Blend  B -> A  350 L  Syrah into Merlot, making Rouge")
     expect result.stdout.ends_with("""
@@ -63,9 +81,10 @@ test "two remnants share a tank, but only if their blend is approved" with scena
 
       """)
 
-    expect run_on(remnants).exit_code == 1
-    expect run_on(remnants + "tank C 100 holds 100 Gamay\nblend Rouge of Merlot Gamay").exit_code
-      == 1
+    expect slow_pump.run(remnants).exit_code == 1
+    expect slow_pump.run(
+      remnants + "tank C 100 holds 100 Gamay\nblend Rouge of Merlot Gamay"
+    ).exit_code == 1
   })
 }
 
@@ -106,7 +125,7 @@ fn blocked(lines: [Str]) -> CommandResult {
 
 test "an impossible job lists each reason" with scenarios {
   with_tool(() => {
-    expect run_on("room 5000\ntank A 9000 holds 7000 Red\nrack A loss 100") == blocked([
+    expect slow_pump.run("room 5000\ntank A 9000 holds 7000 Red\nrack A loss 100") == blocked([
       "No plan is possible.",
       "  - Racking A means pumping at least 6,900 L on one day, and the limit is 2,000 L.",
       "  - There are 6,900 L to rack, but only 3 working days at 2,000 L a day.",
@@ -114,14 +133,14 @@ test "an impossible job lists each reason" with scenarios {
       "  - The harvest needs 5,000 L, but at most 2,100 L can be freed for it.",
       "  - No combination of tanks holds the 6,900 L of Red at their minimum fill. It would take 8,100 L.",
     ])
-    expect run_on("room 0\ntank A 9000 holds 4000 Red\ntank B 3000") == blocked([
+    expect slow_pump.run("room 0\ntank A 9000 holds 4000 Red\ntank B 3000") == blocked([
       "No plan is possible.",
       "  - A is below its minimum. To top it up or empty it by the first night means pumping at least 4,000 L, and the limit is 2,000 L.",
       "  - No combination of tanks holds the 4,000 L of Red at their minimum fill. It would take 3,000 L or 8,100 L.",
     ])
-    expect run_on("room 0\ntank A 500 holds 480 Red\ntank B 900 holds 480 White").stdout
+    expect slow_pump.run("room 0\ntank A 500 holds 480 Red\ntank B 900 holds 480 White").stdout
       .contains("there aren't enough of those for all the wines at once")
-    expect run_on("room 101\ntank A 500 holds 480 Red\ntank B 100").stdout.contains(
+    expect slow_pump.run("room 101\ntank A 500 holds 480 Red\ntank B 100").stdout.contains(
       "No layout gives every wine tanks at their minimum fill, and leaves 101 L for the harvest."
     )
   })
@@ -132,45 +151,42 @@ const gave_up = "No plan was found, though one may exist. In the closest attempt
 test "a search that fails says how close it came, and what would help" with scenarios {
   with_tool(() => {
     row = List.filled_by(4, id => "tank T{id} 1500 holds 1450 W{id}\nrack T{id} loss 50\n").join("")
-    expect run_on("room 0\ntank E 1500\n" + row) == blocked([
+    expect slow_pump.run("room 0\ntank E 1500\n" + row) == blocked([
       gave_up,
       "  - T3 still has 1,450 L of W3 on its sediment.",
       "There is a plan with 4 working days, in place of 3.",
     ])
-    expect run_on("room 700\n" + List.filled_by(7, id => "tank T{id} 100 dirty\n").join(""))
+    expect slow_pump.run("room 700\n" + List.filled_by(7, id => "tank T{id} 100 dirty\n").join(""))
       == blocked([
         gave_up,
         "  - The tanks for the harvest are empty, but aren't all washed in time.",
         "There is a plan with 4 working days, in place of 3.",
       ])
-    expect run_on("room 0\ntank A 1500 holds 1500 Red\ntank B 9000\nrack A loss 0") == blocked([
-      gave_up,
-      "  - A still has 1,500 L of Red on its sediment.",
-      "There is a plan with 3,000 L and 2 washes a day.",
-    ])
-    expect run_on("room 0\ntank A 600 holds 500 Red\ntank B 550 holds 540 White") == blocked([
-      gave_up,
-      "  - A has 500 L of Red on the first night, and its minimum is 540 L.",
-      "There is a plan with one more tank of 500 L that has no minimum fill.",
-    ])
+    expect slow_pump.run("room 0\ntank A 1500 holds 1500 Red\ntank B 9000\nrack A loss 0")
+      == blocked([
+        gave_up,
+        "  - A still has 1,500 L of Red on its sediment.",
+        "There is a plan with 3,000 L and 2 washes a day.",
+      ])
+    expect slow_pump.run("room 0\ntank A 600 holds 500 Red\ntank B 550 holds 540 White")
+      == blocked([
+        gave_up,
+        "  - A has 500 L of Red on the first night, and its minimum is 540 L.",
+        "There is a plan with one more tank of 500 L that has no minimum fill.",
+      ])
 
     // Each wine needs another tank for the first night, and the offers come too late for that.
     halves = "room 0\ntank A 1000 holds 500 Red\ntank B 1000 holds 300 White\n"
     late = "hire C 500 from 2027-09-02 price 1\nhire D 300 from 2027-09-02 price 1"
-    expect run_on(halves + late) == blocked([
+    expect slow_pump.run(halves + late) == blocked([
       gave_up,
       "  - A has 500 L of Red on the first night, and its minimum is 900 L.",
       "  - B has 300 L of White on the first night, and its minimum is 900 L.",
       "None was found with more days or higher limits. Another empty tank or a blend may help.",
     ])
-    expect run_on("room 3000 min-tank 3000\ntank A 3000 holds 2900 Red\ntank B 2900").stdout
+    expect slow_pump.run("room 3000 min-tank 3000\ntank A 3000 holds 2900 Red\ntank B 2900").stdout
       .contains("  - The harvest has 0 L of the 3,000 L that it needs.\n")
   })
-}
-
-// The first of these lines is line 5.
-fn run_for_two_days(lines: Str) -> CommandResult {
-  run_command("-", input: "start 2027-09-02\nharvest 2027-09-04\nmin-fill 95%\npump 20000\n{lines}")
 }
 
 fn needs_quotes(line: Int) -> CommandResult {
@@ -182,8 +198,7 @@ fn needs_quotes(line: Int) -> CommandResult {
 
 test "a comment can't follow a wine's name that has no quotes" with scenarios {
   with_tool(() => {
-    expect run_for_two_days("""
-      washes 2
+    expect two_days.run("""
       room 10000
       tank A 5000 holds 5000 Lot # 5
       tank B 5000 holds 5000 Lot # 6
@@ -192,24 +207,21 @@ test "a comment can't follow a wine's name that has no quotes" with scenarios {
       rack B loss 100
       """)
       == needs_quotes(7)
-    expect run_for_two_days("""
-      washes 2
+    expect two_days.run("""
       room 0
       tank A 5000 holds 5000 Merlot
       tank B 5000 holds 5000 Syrah
       blend "House red" of Merlot Syrah  # approved in May
       """)
       == needs_quotes(9)
-    expect run_for_two_days("washes 2\nroom 0\ntank A 5000 holds 5000 Merlot #\n")
-      == needs_quotes(7)
+    expect two_days.run("room 0\ntank A 5000 holds 5000 Merlot #\n") == needs_quotes(7)
   })
 }
 
 test "lots with a # in their names are kept apart" with scenarios {
   with_tool(() => {
-    result = run_for_two_days("""
+    result = two_days.run("""
       # Three lots
-      washes 2
       room 0  # no grapes yet
       tank A 5000 holds 5000 "Lot # 5"  # by the door
       tank B 5000 holds 4900 "Lot # 6"
@@ -242,7 +254,7 @@ test "lots with a # in their names are kept apart" with scenarios {
 
 // Pumping A into F and washing A gives the room. The Syrah offers many moves that don't help.
 fn one_tank_to_empty() -> Text {
-  var lines = "washes 2\nroom 10000\ntank A 10000 holds 9800 Merlot\n"
+  var lines = "room 10000\ntank A 10000 holds 9800 Merlot\n"
   lines += "tank F 20000 min-fill 20% holds 10000 Merlot\n"
   for id in 1..=15 {
     lines += "tank S{id} {300 + 100 * id} min-fill 20% holds {150 + 50 * id} Syrah\n"
@@ -256,18 +268,17 @@ const one_tank_orders: [u8] = embed "golden/one_tank.out"
 test "listing more empty tanks doesn't lose the plan to empty a large one" with scenarios {
   set_time_limit(120s)
   with_tool(() => {
-    expect run_for_two_days(one_tank_to_empty())
+    expect two_days.run(one_tank_to_empty())
       == CommandResult { stdout: one_tank_orders.utf8_lossy() }
 
     dirty_tanks = List.filled_by(5, id => "tank D{id + 1} 2000 dirty\n").join("")
-    expect run_for_two_days(one_tank_to_empty() + dirty_tanks).exit_code == 0
+    expect two_days.run(one_tank_to_empty() + dirty_tanks).exit_code == 0
   })
 }
 
 test "the advice gives the washes that a plan needs" with scenarios {
   with_tool(() => {
-    result = run_for_two_days("""
-      washes 1
+    result = Settings { ..two_days, washes: 1 }.run("""
       room 0
       tank A 5000 holds 2000 Merlot
       tank B 5000 holds 3000 Syrah
@@ -282,29 +293,18 @@ test "the advice gives the washes that a plan needs" with scenarios {
   })
 }
 
-// The first of these lines is line 6. The 5th is a Sunday.
-fn run_until(harvest: Str, lines: Str) -> CommandResult {
-  run_command(
-    "-",
-    input: "start 2027-09-02\nharvest {harvest}\nclosed sunday\nmin-fill 95%\npump 20000\n{lines}",
-  )
-}
-
 test "the cheapest offer that's large enough is hired, and goes back washed" with scenarios {
   with_tool(() => {
-    result = run_until(
-      "2027-09-07",
-      """
-        washes 2
-        room 0
-        tank A 5000 holds 5000 Merlot
-        rack A loss 100
-        hire Small 4000 from 2027-09-02 until 2027-09-06 price 100
-        hire Dear 5000 from 2027-09-02 price 1200
-        hire H1 5000 from 2027-09-03 until 2027-09-03 price 400
-        hire H2 6000 from 2027-09-02 until 2027-09-02 price 400
-        """,
-    )
+    result = until_tuesday.run("""
+      closed sunday
+      room 0
+      tank A 5000 holds 5000 Merlot
+      rack A loss 100
+      hire Small 4000 from 2027-09-02 until 2027-09-06 price 100
+      hire Dear 5000 from 2027-09-02 price 1200
+      hire H1 5000 from 2027-09-03 until 2027-09-03 price 400
+      hire H2 6000 from 2027-09-02 until 2027-09-02 price 400
+      """)
     expect result.exit_code == 0
     expect result.stdout == """
       Hire H1, 5,000 L, from 2027-09-03 until 2027-09-03, for 400.
@@ -333,17 +333,14 @@ test "the cheapest offer that's large enough is hired, and goes back washed" wit
 
 test "a tank that leaves on a closed day has to be washed before it" with scenarios {
   with_tool(() => {
-    result = run_until(
-      "2027-09-07",
-      """
-        washes 1
-        room 0
-        tank A 5000 holds 5000 Merlot
-        rack A loss 100
-        hire H1 5000 from 2027-09-04 until 2027-09-05 price 100
-        hire H2 10000 from 2027-09-03 until 2027-09-05 price 250
-        """,
-    )
+    result = Settings { ..until_tuesday, washes: 1 }.run("""
+      closed sunday
+      room 0
+      tank A 5000 holds 5000 Merlot
+      rack A loss 100
+      hire H1 5000 from 2027-09-04 until 2027-09-05 price 100
+      hire H2 10000 from 2027-09-03 until 2027-09-05 price 250
+      """)
     expect result.exit_code == 0
     expect result.stdout == """
       Hire H2, 10,000 L, from 2027-09-03 until 2027-09-05, for 250.
@@ -374,18 +371,15 @@ test "a tank that leaves on a closed day has to be washed before it" with scenar
 
 test "hired tanks that stay are on the map, and may keep wine or be room" with scenarios {
   with_tool(() => {
-    result = run_until(
-      "2027-09-03",
-      """
-        washes 2
-        room 12000
-        hire H1 7000 from 2027-09-02 price 900
-        tank A 10000 holds 7000 Merlot
-        hire Big 20000 from 2027-09-02 until 2027-09-02 price 50
-        hire Lid 9000 min-fill 20% from 2027-09-02 price 1000
-        hire H2 2000 from 2027-09-02 price 300
-        """,
-    )
+    result = one_day.run("""
+      closed sunday
+      room 12000
+      hire H1 7000 from 2027-09-02 price 900
+      tank A 10000 holds 7000 Merlot
+      hire Big 20000 from 2027-09-02 until 2027-09-02 price 50
+      hire Lid 9000 min-fill 20% from 2027-09-02 price 1000
+      hire H2 2000 from 2027-09-02 price 300
+      """)
     expect result.exit_code == 0
     expect result.stdout == """
       Hire H1, 7,000 L, from 2027-09-02 through the harvest, for 900.
@@ -414,17 +408,14 @@ test "hired tanks that stay are on the map, and may keep wine or be room" with s
 
 test "nothing is hired if a blend will do, even for free" with scenarios {
   with_tool(() => {
-    result = run_until(
-      "2027-09-07",
-      """
-        washes 2
-        room 0
-        tank A 5000 holds 4000 Merlot
-        tank B 1000 holds 1000 Syrah
-        blend Red of Merlot Syrah
-        hire H1 4000 from 2027-09-02 price 0
-        """,
-    )
+    result = until_tuesday.run("""
+      closed sunday
+      room 0
+      tank A 5000 holds 4000 Merlot
+      tank B 1000 holds 1000 Syrah
+      blend Red of Merlot Syrah
+      hire H1 4000 from 2027-09-02 price 0
+      """)
     expect result.exit_code == 0
     expect result.stdout == """
       No tank needs to be hired.
@@ -464,8 +455,8 @@ test "offers that aren't needed leave the orders as they were" with scenarios {
 
 test "a tank that arrives after the last working day is still room for the harvest" with scenarios {
   with_tool(() => {
-    result =
-      run_until("2027-09-06", "washes 1\nroom 900\ntank A 100\nhire H 800 from 2027-09-05 price 7")
+    lines = "closed sunday\nroom 900\ntank A 100\nhire H 800 from 2027-09-05 price 7"
+    result = Settings { ..until_monday, washes: 1 }.run(lines)
     expect result.stdout.starts_with("""
       Hire H, 800 L, from 2027-09-05 through the harvest, for 7.
       The hire comes to 7.
@@ -477,13 +468,13 @@ test "a tank that arrives after the last working day is still room for the harve
 
 test "a tank that arrives after the first night is too late for a half-empty one" with scenarios {
   with_tool(() => {
-    lines = "washes 2\nroom 0\ntank A 10000 holds 7000 Merlot\n"
-    expect run_until("2027-09-07", lines + "hire H1 7000 from 2027-09-03 price 300").exit_code == 1
-    expect run_until("2027-09-07", lines + "hire H1 7000 from 2027-09-02 price 300").exit_code == 0
+    lines = "closed sunday\nroom 0\ntank A 10000 holds 7000 Merlot\n"
+    expect until_tuesday.run(lines + "hire H1 7000 from 2027-09-03 price 300").exit_code == 1
+    expect until_tuesday.run(lines + "hire H1 7000 from 2027-09-02 price 300").exit_code == 0
   })
 }
 
-const one_to_rack = "washes 2\nroom 0\ntank A 5000 holds 5000 Merlot\nrack A loss 100\n"
+const one_to_rack = "closed sunday\nroom 0\ntank A 5000 holds 5000 Merlot\nrack A loss 100\n"
 
 test "a mistake in an offer exits with 2" with scenarios {
   (offer, message) = each(
@@ -494,45 +485,42 @@ test "a mistake in an offer exits with 2" with scenarios {
     ("a 5000 from 2027-09-03", "there's already a tank a"),
   )
   with_tool(() => {
-    expect run_until("2027-09-07", one_to_rack + "hire {offer} price 400")
+    expect until_tuesday.run(one_to_rack + "hire {offer} price 400")
       == CommandResult { exit_code: 2, stderr: "transfers: line 10: {message}\n" }
   })
 }
 
 test "one more tank is advised, after the reasons" with scenarios {
   with_tool(() => {
-    lines = "washes 2\nroom 0\ntank A 10000 holds 5240 Merlot\ntank B 5000\n"
-    expect run_until("2027-09-07", lines) == blocked([
+    lines = "closed sunday\nroom 0\ntank A 10000 holds 5240 Merlot\ntank B 5000\n"
+    expect until_tuesday.run(lines) == blocked([
       "No plan is possible.",
       "  - No combination of tanks holds the 5,240 L of Merlot at their minimum fill. It would take 5,000 L or 9,500 L.",
       "There is a plan with one more tank of 300 L that has no minimum fill.",
     ])
-    expect run_until("2027-09-07", lines + "tank C 300 min-fill 0%").exit_code == 0
-    expect run_until("2027-09-07", lines + "tank C 200 min-fill 0%").exit_code == 1
+    expect until_tuesday.run(lines + "tank C 300 min-fill 0%").exit_code == 0
+    expect until_tuesday.run(lines + "tank C 200 min-fill 0%").exit_code == 1
   })
 }
 
 test "the reasons and the advice allow for every offer" with scenarios {
   with_tool(() => {
     small = "hire H 3000 from 2027-09-03 until 2027-09-04 price 5\n"
-    expect run_until("2027-09-07", one_to_rack + small) == blocked([
+    expect until_tuesday.run(one_to_rack + small) == blocked([
       "No plan is possible.",
       "  - A has to be racked, but the other tanks can't hold all the wines meanwhile.",
       "There is a plan with one more tank of 1,900 L that has no minimum fill.",
     ])
 
     // It comes on the Sunday, which is the last day before the harvest.
-    expect run_until("2027-09-06", one_to_rack + "hire H 5000 from 2027-09-05 price 5") == blocked([
+    expect until_monday.run(one_to_rack + "hire H 5000 from 2027-09-05 price 5") == blocked([
       gave_up,
       "  - A still has 5,000 L of Merlot on its sediment.",
       "There is a plan with 4 working days, in place of 3.",
     ])
 
     // This one goes back the same day, so more days wouldn't help.
-    expect run_until(
-      "2027-09-06",
-      one_to_rack + "hire H 5000 from 2027-09-05 until 2027-09-05 price 5",
-    )
+    expect until_monday.run(one_to_rack + "hire H 5000 from 2027-09-05 until 2027-09-05 price 5")
       == blocked([
         gave_up,
         "  - A still has 5,000 L of Merlot on its sediment.",
@@ -541,16 +529,9 @@ test "the reasons and the advice allow for every offer" with scenarios {
   })
 }
 
-fn run_for_a_day(lines: Str) -> CommandResult {
-  run_command(
-    "-",
-    input: "start 2027-09-02\nharvest 2027-09-03\nmin-fill 95%\npump 20000\nwashes 2\n" + lines,
-  )
-}
-
 test "a tank that's left alone isn't pumped, but is on the map and in the accounts" with scenarios {
   with_tool(() => {
-    result = run_for_a_day("""
+    result = one_day.run("""
       room 0
       tank A 5000 holds 4700 Merlot
       tank B 2000 holds 2000 Merlot
@@ -581,7 +562,7 @@ test "a tank that's left alone isn't pumped, but is on the map and in the accoun
 
 test "an empty tank that's left alone takes no wine, and isn't room" with scenarios {
   with_tool(() => {
-    result = run_for_a_day("""
+    result = one_day.run("""
       room 5000
       leave b  # Its valve leaks.
       tank A 5000 holds 5000 Merlot
@@ -615,7 +596,7 @@ test "an empty tank that's left alone takes no wine, and isn't room" with scenar
 
 test "a tank that's left alone isn't washed, and a blend may name its wine" with scenarios {
   with_tool(() => {
-    result = run_for_a_day("""
+    result = one_day.run("""
       room 0
       tank A 5000 holds 5000 Merlot
       tank B 2000 holds 1950 Syrah
@@ -647,7 +628,7 @@ test "a tank that's left alone isn't washed, and a blend may name its wine" with
 
 test "a tank is hired in place of one that's left alone" with scenarios {
   with_tool(() => {
-    result = run_for_a_day("""
+    result = one_day.run("""
       room 0
       tank A 5000 holds 5000 Merlot
       tank B 5000
@@ -684,7 +665,7 @@ test "a tank is hired in place of one that's left alone" with scenarios {
 
 test "the reasons and the advice don't count a tank that's left alone" with scenarios {
   with_tool(() => {
-    result = run_for_a_day("""
+    result = one_day.run("""
       room 3000
       tank A 5000 holds 5000 Merlot
       tank B 4000
@@ -711,7 +692,7 @@ test "leaving an unknown tank, an offer, or a tank twice exits with 2" with scen
     ("leave A\nleave a", "line 9: A is already left alone"),
   )
   with_tool(() => {
-    expect run_for_a_day("room 0\ntank A 5000 holds 5000 Merlot\n" + lines)
+    expect one_day.run("room 0\ntank A 5000 holds 5000 Merlot\n" + lines)
       == CommandResult { exit_code: 2, stderr: "transfers: {message}\n" }
   })
 }
@@ -720,27 +701,27 @@ test "a tank that needs work can't be left alone, and no other tank helps" with 
   others =
     "room 0\nleave A\ntank B 5000 min-fill 0%\n" + each("", "hire H 5000 from 2027-09-02 price 1\n")
   with_tool(() => {
-    expect run_for_a_day(others + "tank A 5000 holds 4749 Merlot") == blocked([
+    expect one_day.run(others + "tank A 5000 holds 4749 Merlot") == blocked([
       "No plan is possible.",
       "  - A is below its minimum fill, but it's to be left alone.",
     ])
-    expect run_for_a_day(others + "tank A 5000 holds 5000 Merlot\nrack A loss 0")
+    expect one_day.run(others + "tank A 5000 holds 5000 Merlot\nrack A loss 0")
       == blocked(["No plan is possible.", "  - A has to be racked, but it's to be left alone."])
-    expect run_for_a_day(others + "tank A 5000 holds 4750 Merlot").exit_code == 0
-    expect run_for_a_day(others + "tank A 5000 min-fill 0% holds 1 Merlot").exit_code == 0
+    expect one_day.run(others + "tank A 5000 holds 4750 Merlot").exit_code == 0
+    expect one_day.run(others + "tank A 5000 min-fill 0% holds 1 Merlot").exit_code == 0
   })
 }
 
 test "every tank may be left alone" with scenarios {
   with_tool(() => {
     tanks = "tank A 5000 holds 5000 Merlot\ntank B 900\nleave B\nleave A\n"
-    expect run_for_a_day(tanks + "room 0").exit_code == 0
-    expect run_for_a_day(tanks + "room 800") == blocked([
+    expect one_day.run(tanks + "room 0").exit_code == 0
+    expect one_day.run(tanks + "room 800") == blocked([
       "No plan is possible.",
       "  - The harvest needs 800 L, but at most 0 L can be freed for it.",
       "There is a plan with one more tank of 800 L that has no minimum fill.",
     ])
-    expect run_for_a_day(tanks + "room 800\nhire H 800 from 2027-09-02 price 1").stdout.contains("""
+    expect one_day.run(tanks + "room 800\nhire H 800 from 2027-09-02 price 1").stdout.contains("""
         A     5,000 L  5,000 L  [##########]  100%  Merlot, left alone
         B       900 L           [          ]        empty, left alone
         H       800 L           [          ]        empty, ready for the harvest
@@ -759,7 +740,7 @@ fn spells(line: Int, name: Str) -> CommandResult {
 
 test "a name without its quotes isn't taken for other wines or another tank" with scenarios {
   with_tool(() => {
-    expect run_for_a_day("""
+    expect one_day.run("""
       room 0
       tank A 5000 holds 2500 Cabernet
       tank B 5000 holds 2500 Sauvignon
@@ -768,7 +749,7 @@ test "a name without its quotes isn't taken for other wines or another tank" wit
       tank D 1000 holds 1000 Merlot
       """)
       == spells(9, "cabernet sauvignon")
-    expect run_for_a_day("""
+    expect one_day.run("""
       room 0
       tank A 5000 holds 4700 Merlot
       tank Cuve 300 holds 300 Merlot
@@ -781,7 +762,7 @@ test "a name without its quotes isn't taken for other wines or another tank" wit
 
 test "words that are quoted, or begin in a comment, spell no longer name" with scenarios {
   with_tool(() => {
-    result = run_for_a_day("""
+    result = one_day.run("""
       room 0
       tank Cuve 1000 holds 1000 Cabernet
       tank "Cuve # 2" 1000 holds 1000 Sauvignon
@@ -813,7 +794,7 @@ test "words that are quoted, or begin in a comment, spell no longer name" with s
 
 test "a seventh offer doesn't raise the bill" with scenarios {
   with_tool(() => {
-    result = run_for_a_day("""
+    result = one_day.run("""
       room 20000
       tank A 5000 holds 5000 Merlot
       hire H1 5000 from 2027-09-02 price 700
@@ -851,7 +832,7 @@ test "a seventh offer doesn't raise the bill" with scenarios {
 
 test "with seven offers, the bill is no more than with one of them alone" with scenarios {
   with_tool(() => {
-    result = run_for_a_day("""
+    result = one_day.run("""
       room 20000
       tank A 5000 holds 5000 Merlot
       hire H1 2500 from 2027-09-02 price 400
