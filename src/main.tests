@@ -1,6 +1,6 @@
 // Runs the real main on a simulated machine. The tests in end_to_end/ use these helpers, and have a
 // file for each subject.
-import server/scenarios { CommandResult, run_command, write_file }
+import server/scenarios { CommandResult, run_command }
 
 pub fn with_tool(scene: fn()) { scenarios.run(main, autostart: false, scene) }
 

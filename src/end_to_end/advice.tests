@@ -94,6 +94,24 @@ test "the first night is blamed on the tank that starts half full" with scenario
   })
 }
 
+test "the advice gives the days that the washing needs" with scenarios {
+  with_tool(() => {
+    result = Settings { ..two_days, washes: 1 }.run("""
+      room 3000
+      tank A 1000 dirty
+      tank B 1000 dirty
+      tank C 1000 dirty
+      """)
+    expect result.exit_code == 1
+    expect result.stdout == """
+      No plan was found, though one may exist. In the closest attempt:
+        - The tanks for the harvest are empty, but aren't all washed in time.
+      There is a plan with 3 working days, in place of 2.
+
+      """
+  })
+}
+
 test "the advice gives the washes that a plan needs" with scenarios {
   with_tool(() => {
     result = Settings { ..two_days, washes: 1 }.run("""

@@ -174,6 +174,43 @@ test "nothing is hired if a blend will do, even for free" with scenarios {
   })
 }
 
+test "a cheaper offer is taken, even if it means blending" with scenarios {
+  with_tool(() => {
+    result = Settings { ..one_day, pump: 4000, washes: 1 }.run("""
+      room 2000
+      tank A 5000 holds 4000 Merlot
+      tank B 1000 holds 1000 Syrah
+      blend Red of Merlot Syrah
+      hire H1 4000 from 2027-09-02 price 900
+      hire H2 1000 from 2027-09-02 price 100
+      """)
+    expect result.exit_code == 0
+    expect result.stdout == """
+      Hire H2, 1,000 L, from 2027-09-02 through the harvest, for 100.
+      The hire comes to 100.
+
+      Thursday 2027-09-02: pump 1,000 L, wash 1 tank
+        1.  Blend  B -> A  1,000 L  Syrah into Merlot, making Red  B empty, A up to 5,000 L
+        2.  Wash   B
+
+      The cellar on harvest day, Friday 2027-09-03
+        Tank     Size    Level                Fill  Contents
+        A     5,000 L  5,000 L  [##########]  100%  Red
+        B     1,000 L           [          ]        empty, ready for the harvest
+        H2    1,000 L           [          ]        empty, ready for the harvest
+        Room for the harvest: 2,000 L, with 2,000 L needed
+
+      Where every liter went
+        Wine    At the start  Sediment  Blending  At the end
+        Merlot       4,000 L            -4,000 L         0 L
+        Syrah        1,000 L            -1,000 L         0 L
+        Red              0 L            +5,000 L     5,000 L
+        Total        5,000 L                         5,000 L
+
+      """
+  })
+}
+
 test "offers that aren't needed leave the orders as they were" with scenarios {
   with_tool(() => {
     write_file(
@@ -257,6 +294,21 @@ test "with seven offers, the bill is no more than with one of them alone" with s
         Total        5,000 L                         5,000 L
 
       """
+  })
+}
+
+test "racking an offer is a mistake in the rack line" with scenarios {
+  with_tool(() => {
+    result = one_day.run("""
+      room 0
+      tank A 5000 holds 5000 Merlot
+      rack h1 loss 100
+      hire H1 5000 from 2027-09-02 price 400
+      """)
+    expect result == CommandResult {
+      exit_code: 2,
+      stderr: "transfers: line 8: H1 is for hire, so it can't be racked\n",
+    }
   })
 }
 

@@ -169,6 +169,25 @@ test "a tank that needs work can't be left alone, and no other tank helps" with 
   })
 }
 
+test "a tank that's left alone may be both reasons at once" with scenarios {
+  with_tool(() => {
+    result = one_day.run("""
+      room 0
+      tank A 5000 holds 4749 Merlot
+      tank B 5000 min-fill 0%
+      rack A loss 100
+      leave A
+      """)
+    expect result.exit_code == 1
+    expect result.stdout == """
+      No plan is possible.
+        - A has to be racked, but it's to be left alone.
+        - A is below its minimum fill, but it's to be left alone.
+
+      """
+  })
+}
+
 test "the reasons and the advice don't count a tank that's left alone" with scenarios {
   with_tool(() => {
     result = one_day.run("""

@@ -95,6 +95,18 @@ test "a name without its quotes isn't taken for other wines or another tank" wit
   })
 }
 
+test "forgotten quotes are reported before a mistake in a later line" with scenarios {
+  with_tool(() => {
+    result = one_day.run("""
+      room 0
+      blend Red of Merlot Cabernet Sauvignon
+      tank A 1,000 holds 1000 Merlot
+      tank B 1000 holds 1000 "Cabernet Sauvignon"
+      """)
+    expect result == spells(7, "Cabernet Sauvignon")
+  })
+}
+
 test "words that are quoted, or begin in a comment, spell no longer name" with scenarios {
   with_tool(() => {
     result = one_day.run("""

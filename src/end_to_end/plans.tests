@@ -1,6 +1,8 @@
 // The orders, the map and the accounts, for a cellar's own tanks.
 import server/scenarios { CommandResult, run_command, write_file }
-import ../main { cooperative, cooperative_orders, slow_pump, two_days, with_tool }
+import ../main {
+  Settings, cooperative, cooperative_orders, one_day, slow_pump, two_days, with_tool,
+}
 
 test "the example prints its work orders, the map and the accounts" with scenarios {
   with_tool(() => {
@@ -17,12 +19,81 @@ test "a cellar that's ready still gets its map" with scenarios {
   })
 }
 
+test "racking may take several days, and skips those that are closed" with scenarios {
+  with_tool(() => {
+    settings = Settings { start: "2027-09-03", harvest: "2027-09-08", pump: 2000, washes: 1 }
+    result = settings.run("""
+      room 6100
+      closed sunday 2027-09-04
+      tank A 6100 min-fill 10% holds 6100 Merlot
+      tank B 6000 min-fill 10%
+      rack A loss 100
+      """)
+    expect result.exit_code == 0
+    expect result.stdout == """
+      Friday 2027-09-03: pump 2,000 L, wash 0 tanks
+        1.  Rack  A -> B  2,000 L  Merlot  A down to 4,100 L, B up to 2,000 L
+
+      Monday 2027-09-06: pump 2,000 L, wash 0 tanks
+        1.  Rack  A -> B  2,000 L  Merlot  A down to 2,100 L, B up to 4,000 L
+
+      Tuesday 2027-09-07: pump 2,000 L, wash 1 tank
+        1.  Rack   A -> B  2,000 L  Merlot           A down to its sediment, B up to 6,000 L
+        2.  Drain  A         100 L  Merlot sediment
+        3.  Wash   A
+
+      The cellar on harvest day, Wednesday 2027-09-08
+        Tank     Size    Level                Fill  Contents
+        A     6,100 L           [          ]        empty, ready for the harvest
+        B     6,000 L  6,000 L  [##########]  100%  Merlot
+        Room for the harvest: 6,100 L, with 6,100 L needed
+
+      Where every liter went
+        Wine    At the start  Sediment  Blending  At the end
+        Merlot       6,100 L    -100 L               6,000 L
+        Total        6,100 L    -100 L               6,000 L
+
+      """
+  })
+}
+
 test "a tank that there's no time to wash is marked on the map" with scenarios {
   with_tool(() => {
     tanks = List.filled_by(7, id => "tank T{id} {100 + id} dirty\n").join("")
     result = slow_pump.run("room 0\n" + tanks)
     expect result.stdout.contains("  T0    100 L         [          ]        empty, not washed\n")
     expect result.stdout.count("ready for the harvest") == 6
+  })
+}
+
+test "the harvest's tank is washed first, and a spare wash goes to the largest" with scenarios {
+  with_tool(() => {
+    result = one_day.run("""
+      room 3000 min-tank 3000
+      tank A 1000 dirty
+      tank B 2000 dirty
+      tank C 3000 dirty
+      tank D 2999
+      """)
+    expect result.exit_code == 0
+    expect result.stdout == """
+      Thursday 2027-09-02: pump 0 L, wash 2 tanks
+        1.  Wash  C
+        2.  Wash  B
+
+      The cellar on harvest day, Friday 2027-09-03
+        Tank     Size  Level                Fill  Contents
+        A     1,000 L         [          ]        empty, not washed
+        B     2,000 L         [          ]        empty, washed
+        C     3,000 L         [          ]        empty, ready for the harvest
+        D     2,999 L         [          ]        empty, washed
+        Room for the harvest: 3,000 L, with 3,000 L needed
+
+      Where every liter went
+        Wine   At the start  Sediment  Blending  At the end
+        Total           0 L                             0 L
+
+      """
   })
 }
 
