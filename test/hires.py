@@ -1,16 +1,36 @@
 #!/usr/bin/env python3
 # Gives the built program, $PROGRAM, small cellars with offers. crew.py follows the orders, and the
 # program is run again on the files that its choice or its advice says something about.
-import collections
-import concurrent.futures
 import itertools
-import random
 import re
 
 import crew
+import harness
 
 CASES = ["nothing hired", "one hired", "several hired", "a night in a tank that goes back",
          "a tank that stays", "one more tank", "no advice"]
+
+# The search misses this cellar's plan, until an offer happens to lead it there.
+NEEDS_NO_HIRE = """\
+start 2027-09-01
+harvest 2027-09-03
+min-fill 95%
+room 17000
+pump 6000
+washes 4
+tank T0 4000 min-fill 20% dirty
+tank T1 3000 min-fill 85% holds 2600 Merlot
+rack T1 loss 0
+tank T2 6000 holds 4400 Syrah
+tank T3 10000 min-fill 30% holds 3400 Syrah
+rack T3 loss 0
+tank T4 1000 holds 1000 Merlot
+rack T4 loss 50
+tank T5 5000 min-fill 85% dirty
+tank T6 10000 holds 10000 Syrah
+""".splitlines()
+IDLE_OFFERS = ["hire H0 5000 min-fill 0% from 2027-09-02 until 2027-09-02 price 400",
+               "hire H1 100 min-fill 0% from 2027-09-02 until 2027-09-02 price 500"]
 
 
 def cellar(rng):
@@ -36,14 +56,8 @@ def offer(rng, number):
             f"price {rng.choice([0, 500, 500, 1000])}")
 
 
-def run(lines):
-    result = crew.run("\n".join(lines))
-    crew.expect((result.returncode, result.stderr), (int(result.stdout.startswith("No plan")), ""))
-    return result
-
-
 def has_plan(lines):
-    return run(lines).returncode == 0
+    return harness.run(lines).returncode == 0
 
 
 def rank(offers):
@@ -51,10 +65,9 @@ def rank(offers):
 
 
 def check_plan(own, offers, output):
-    workers = crew.Crew("\n".join(own + offers))
-    workers.follow(output)
+    workers = harness.follow(own + offers, output)
     if not workers.hired:
-        crew.expect(output, "No tank needs to be hired.\n\n" + run(own).stdout)
+        crew.expect(output, "No tank needs to be hired.\n\n" + harness.run(own).stdout)
         return {"nothing hired"}
 
     taken = tuple(line for line in offers if line.split()[1] in workers.hired)
@@ -81,18 +94,13 @@ def check_advice(lines, output):
 
 
 # Returns the kinds of case that came up.
-def check(seed):
-    rng = random.Random(seed)
+def check(rng):
     own = cellar(rng)
     offers = [offer(rng, number) for number in range(rng.randint(2, 4))]
-    result = run(own + offers)
-    try:
+    with harness.running(own + offers) as result:
         if result.returncode:
             return check_advice(own + offers, result.stdout)
         return check_plan(own, offers, result.stdout)
-    except Exception:
-        print(*own, *offers, "", result.stdout, sep="\n")
-        raise
 
 
 # Each offer gives 100 L of room. The crew expects a warning if any of more than six is hired.
@@ -100,49 +108,20 @@ def check_warning(offer_count, room):
     lines = ["start 2027-09-02", "harvest 2027-09-03", "min-fill 95%", "pump 1", "washes 1",
              f"room {room}", "tank A 100"]
     lines += [f"hire H{number} 100 from 2027-09-02 price 0" for number in range(offer_count)]
-    crew.Crew("\n".join(lines)).follow(run(lines).stdout)
-
-
-for offer_count, room in itertools.product([6, 7], [100, 200]):
-    check_warning(offer_count, room)
-
-
-# The search misses this cellar's plan, until an offer happens to lead it there.
-NEEDS_NO_HIRE = """\
-start 2027-09-01
-harvest 2027-09-03
-min-fill 95%
-room 17000
-pump 6000
-washes 4
-tank T0 4000 min-fill 20% dirty
-tank T1 3000 min-fill 85% holds 2600 Merlot
-rack T1 loss 0
-tank T2 6000 holds 4400 Syrah
-tank T3 10000 min-fill 30% holds 3400 Syrah
-rack T3 loss 0
-tank T4 1000 holds 1000 Merlot
-rack T4 loss 50
-tank T5 5000 min-fill 85% dirty
-tank T6 10000 holds 10000 Syrah
-""".splitlines()
+    harness.follow(lines, harness.run(lines).stdout)
 
 
 def check_nothing_hired(more_lines):
     lines = NEEDS_NO_HIRE + more_lines
-    output = run(lines).stdout
+    output = harness.run(lines).stdout
     crew.expect(output.splitlines()[0], "No tank needs to be hired.")
     assert ", making " not in output, "the wines can be kept apart"
-    crew.Crew("\n".join(lines)).follow(output)
+    harness.follow(lines, output)
 
 
-IDLE_OFFERS = ["hire H0 5000 min-fill 0% from 2027-09-02 until 2027-09-02 price 400",
-               "hire H1 100 min-fill 0% from 2027-09-02 until 2027-09-02 price 500"]
+for offer_count, room in itertools.product([6, 7], [100, 200]):
+    check_warning(offer_count, room)
 check_nothing_hired(IDLE_OFFERS)
 check_nothing_hired(IDLE_OFFERS[:1])
 check_nothing_hired(IDLE_OFFERS + ["blend Red of Merlot Syrah"])
-
-with concurrent.futures.ThreadPoolExecutor(4) as pool:
-    results = list(pool.map(check, range(150)))
-seen = collections.Counter(case for cases in results for case in cases)
-assert all(seen[case] >= 3 for case in CASES), seen
+harness.check_many(check, 150, CASES, at_least=3)

@@ -1,11 +1,8 @@
 #!/usr/bin/env python3
 # Gives the built program, $PROGRAM, small cellars with tanks that are left alone. crew.py follows
 # the orders, which have to be those of the same file without those tanks.
-import collections
-import concurrent.futures
-import random
-
 import crew
+import harness
 
 CASES = ["orders", "a hire", "blocked", "a tank that needs work"]
 
@@ -33,8 +30,7 @@ def reasons(output):
     return [line for line in output.splitlines() if line.startswith("  - ")]
 
 
-def compare(text, needs, result, without):
-    crew.expect((result.stderr, without.stderr), ("", ""))
+def compare(lines, needs, result, without):
     if needs:
         others = reasons(without.stdout) if without.stdout.startswith("No plan is possible") else []
         crew.expect((result.returncode, result.stdout.splitlines()),
@@ -44,14 +40,12 @@ def compare(text, needs, result, without):
     crew.expect((result.returncode, work(result.stdout)), (without.returncode, work(without.stdout)))
     if result.returncode:
         return "blocked"
-    workers = crew.Crew(text)
-    workers.follow(result.stdout)
+    workers = harness.follow(lines, result.stdout)
     return "a hire" if workers.hired else "orders" if " -> " in result.stdout else "no pumping"
 
 
 # Returns the kind of case that came up.
-def check(seed):
-    rng = random.Random(seed)
+def check(rng):
     lines = ["start 2027-09-02", "harvest 2027-09-05", "min-fill 95%",
              f"room {rng.choice([0, 1000, 3000])}", f"pump {rng.choice([3000, 12000])}",
              f"washes {rng.randint(1, 3)}"]
@@ -71,15 +65,8 @@ def check(seed):
         else:
             others += its_lines
 
-    text = "\n".join(lines)
-    result = crew.run(text)
-    try:
-        return compare(text, needs, result, crew.run("\n".join(others)))
-    except Exception:
-        print(text, result.stdout, sep="\n\n")
-        raise
+    with harness.running(lines) as result:
+        return {compare(lines, needs, result, harness.run(others))}
 
 
-with concurrent.futures.ThreadPoolExecutor(4) as pool:
-    seen = collections.Counter(pool.map(check, range(300)))
-assert all(seen[case] >= 10 for case in CASES), seen
+harness.check_many(check, 300, CASES, at_least=10)

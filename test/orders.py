@@ -1,11 +1,7 @@
 #!/usr/bin/env python3
 # Plans many small cellars with the built program, $PROGRAM, and has crew.py follow the orders. They
 # have blends that overlap and nest, tanks with their own minimums, and closed days.
-import collections
-import concurrent.futures
-import random
-
-import crew
+import harness
 
 WINES = ["Merlot", "Syrah", "Rosé", '"Chenin blanc"']
 BLENDS = {
@@ -18,8 +14,7 @@ CASES = ["a new blend", "a wine added to its blend", "a blend added to its wine"
          "a blend of a blend", "racking into a blend", "a tank that needs its own minimum"]
 
 
-def cellar(seed):
-    rng = random.Random(seed)
+def cellar(rng):
     lines = ["start 2027-09-03", "harvest 2027-09-10", "closed sunday 2027-09-04", "min-fill 90%",
              f"room {rng.randrange(3000)} min-tank {rng.choice([1, 1000])}",
              f"pump {rng.randrange(3000, 9000)}", f"washes {rng.randint(1, 3)}"]
@@ -39,27 +34,19 @@ def cellar(seed):
         if rng.random() < 0.3:
             lines.append(f"rack {name} loss {rng.choice([0, level // 30])}")
     rng.shuffle(lines)
-    return "\n".join(lines)
+    return lines
 
 
 # Returns the kinds of case that the plan has.
-def check(text):
-    run = crew.run(text)
-    try:
-        crew.expect((run.returncode, run.stderr), (int(run.stdout.startswith("No plan")), ""))
-        if run.returncode:
+def check(rng):
+    lines = cellar(rng)
+    with harness.running(lines) as result:
+        if result.returncode:
             return set()
-        workers = crew.Crew(text)
-        workers.follow(run.stdout)
-    except Exception:
-        print(text, run.stdout, sep="\n\n")
-        raise
+        workers = harness.follow(lines, result.stdout)
     if any(0 < tank.level * 100 < tank.size * 90 for tank in workers.tanks.values()):
         return workers.seen | {"a tank that needs its own minimum"}
     return workers.seen
 
 
-with concurrent.futures.ThreadPoolExecutor(4) as pool:
-    plans = list(pool.map(check, map(cellar, range(300))))
-seen = collections.Counter(case for cases in plans for case in cases)
-assert all(seen[case] >= 10 for case in CASES), seen
+harness.check_many(check, 300, CASES, at_least=10)
