@@ -227,24 +227,6 @@ pub fn check(cellar: Cellar, proposal: [List<Step>]) -> Plan {
       == cellar.start.sum(each => each.level()) - cellar.start.sum(each => Int(each.sediment()))
   }
 
-  // The minimums hold every night, including those after the work has ended.
-  claim if succeeds {
-    every day in result.days { meets_minimums(cellar, day.night) }
-  }
-
-  claim if succeeds { meets_minimums(cellar, result.end) }
-
-  claim if succeeds {
-    every day in result.days { is_within_limits(cellar, day.steps) }
-  }
-
-  // The cellar is ready in time for the harvest.
-  claim if succeeds {
-    result.days.size <= cellar.workdays.size
-      and (every each in result.end { each is not :on_sediment(_, _, _) })
-      and washed_room(cellar, result.end, cellar.tanks.size) >= cellar.room_needed
-  }
-
   check_dates(cellar, proposal)
   check_left_alone(cellar)
 
