@@ -108,7 +108,7 @@ pub proof fn a_tank_goes_back_washed(
 
   if worked == days.size { return }
   a_tank_goes_back_washed(cellar, days, id, until, worked + 1)
-  an_absent_tank_is_left_alone(
+  an_absent_tank_is_unchanged(
     cellar,
     after_days(cellar, days[..worked]),
     days[worked],
@@ -134,7 +134,7 @@ pub proof fn a_tank_is_unused_until_it_arrives(
   if worked == 0 { return }
   day = worked - 1
   a_tank_is_unused_until_it_arrives(cellar, days, id, from, day)
-  an_absent_tank_is_left_alone(
+  an_absent_tank_is_unchanged(
     cellar,
     after_days(cellar, days[..day]),
     days[day],
@@ -143,7 +143,7 @@ pub proof fn a_tank_is_unused_until_it_arrives(
   )
 }
 
-proof fn an_absent_tank_is_left_alone(
+proof fn an_absent_tank_is_unchanged(
   cellar: Cellar,
   tanks: [Contents],
   day: [Step],
@@ -155,7 +155,7 @@ proof fn an_absent_tank_is_left_alone(
   claim after_steps(tanks, day)[id] == tanks[id]
 
   if not day.is_empty() {
-    an_absent_tank_is_left_alone(cellar, tanks, day[..day.size - 1], id, date)
+    an_absent_tank_is_unchanged(cellar, tanks, day[..day.size - 1], id, date)
   }
 }
 
