@@ -1,21 +1,61 @@
 # Wine Tank Transfers
 
-Plans the pumping and washing that racks a cellar's wines and clears room for the harvest, without
-leaving a tank half empty overnight. It prints a work order for each day, the cellar's final map and
-an account of every liter, or else what blocked the plan.
+This command plans the work in a crowded wine cellar before the harvest. You list the tanks, the
+wines, which of them have to be racked (drawn off their sediment), and the room that the harvest
+needs. It works out what to pump and wash each day, so that no tank is left half empty overnight.
+
+## A first plan
+
+In this cellar, the Merlot has to be racked, and the Syrah is in a tank that's too large for it. The
+file is examples/small.txt:
+
+    start    2027-09-02
+    harvest  2027-09-04
+    room     8000
+    min-fill 95%
+    pump     6000
+    washes   2
+
+    tank A 5000 holds 5000 Merlot
+    tank B 8000 holds 3000 Syrah
+    tank C 3000
+    tank D 5000 dirty
+    rack A loss 100
+
+Build the program, and give it the file:
 
     stet build
-    tmp/main examples/cooperative.txt
+    tmp/main examples/small.txt
 
-The output begins like this ([all of it](src/golden/cooperative.out)):
+It prints the orders for each day, the cellar's final map, and an account of every liter:
 
-    Thursday 2027-09-02: pump 12,250 L, wash 3 tanks
-      1.  Pump   A1 -> B3  5,000 L  Merlot           A1 down to 2,400 L, B3 up to 5,000 L
-      2.  Pump   A1 -> C3  2,400 L  Merlot           A1 empty, C3 up to 2,400 L
-      3.  Rack   B1 -> C3  2,475 L  Merlot           B1 down to 2,475 L, C3 up to 4,875 L
+    Thursday 2027-09-02: pump 3,000 L, wash 2 tanks
+      1.  Pump  B -> C  3,000 L  Syrah  B empty, C up to 3,000 L
+      2.  Wash  D
+      3.  Wash  B
 
-The file `-` is standard input. The exit code is 0 for a plan, 1 if it was blocked, 2 for a mistake
-in the file or the command, and 3 if the output was lost.
+    Friday 2027-09-03: pump 4,900 L, wash 1 tank
+      1.  Rack   A -> D  4,900 L  Merlot           A down to its sediment, D up to 4,900 L
+      2.  Drain  A         100 L  Merlot sediment
+      3.  Wash   A
+
+    The cellar on harvest day, Saturday 2027-09-04
+      Tank     Size    Level                Fill  Contents
+      A     5,000 L           [          ]        empty, ready for the harvest
+      B     8,000 L           [          ]        empty, ready for the harvest
+      C     3,000 L  3,000 L  [##########]  100%  Syrah
+      D     5,000 L  4,900 L  [######### ]   98%  Merlot
+      Room for the harvest: 13,000 L, with 8,000 L needed
+
+    Where every liter went
+      Wine    At the start  Sediment  Blending  At the end
+      Merlot       5,000 L    -100 L               4,900 L
+      Syrah        3,000 L                         3,000 L
+      Total        8,000 L    -100 L               7,900 L
+
+There's a larger cellar in examples/cooperative.txt. To read standard input, give `-` as the file.
+The exit code is 0 for a plan, 1 if it was blocked, 2 for a mistake in the file or the command, and 3
+if the output was lost.
 
 ## The cellar file
 
@@ -23,8 +63,8 @@ in the file or the command, and 3 if the output was lost.
 |-|-|
 | `start 2027-09-02` | The first working day. |
 | `harvest 2027-09-08` | The work has to be done by the evening before. |
-| `room 20000 min-tank 8000` | Liters of empty, washed tanks that the harvest needs. With `min-tank`, smaller tanks don't count. |
-| `min-fill 95%` | How full a tank with wine in it has to be overnight. |
+| `room 20000 min-tank 8000` | Liters that the harvest needs, in whole tanks that are empty and washed. With `min-tank`, smaller tanks don't count. |
+| `min-fill 95%` | How full a tank with wine in it has to be every night, including the first. |
 | `pump 20000` | The most liters that can be pumped in a day. |
 | `washes 3` | The most tanks that can be washed in a day. |
 | `closed sunday 2027-09-06` | Days of the week and dates with no work. |
@@ -34,34 +74,32 @@ in the file or the command, and 3 if the output was lost.
 | `tank F1 2000 min-fill 20% holds 600 Rosé` | A tank with its own minimum, such as one with a floating lid. |
 | `rack A2 loss 250` | Draw this tank's wine off its sediment, which is the declared loss. |
 | `leave A3` | Leave this tank alone: no order may name it, not even a wash. |
-| `blend "House red" of Merlot Syrah` | These wines may be mixed, in any proportions. A wine is left out if a plan is found with just the rest of the blending. |
+| `blend "House red" of Merlot Syrah` | These wines may be mixed, in any proportions. |
 | `hire H1 5000 from 2027-09-03 until 2027-09-04 price 400` | A tank that could be hired, and has to go back empty and washed after work on its last day. |
 | `hire H2 8000 min-fill 20% from 2027-09-02 price 1500` | One that would stay through the harvest. `min-fill` is optional on either kind. |
 
-The first six are required, once each, and lines may come in any order. Numbers are whole, have no
-separators, and go up to a billion. Put quotes around a name with spaces. A comment begins with a
-`#` that starts the line or stands alone, so `Lot#5` is a name. Lines end with LF or CR LF.
+The first six are required, once each, and lines may come in any order. Numbers are whole and have no
+separators. A comment begins with a `#` that starts the line or stands alone, so `Lot#5` is a name.
+Lines end with LF or CR LF.
 
-A comment can't come directly after a wine's name that has no quotes, on a `tank` line or a `blend`
-line, since it might be a part of the name. So `Lot # 5` is refused. Write `"Lot # 5"` for the name,
-or `"Lot"  # 5` for the comment.
-
-A line is also refused if two or more unquoted words in a row spell a wine's or blend's name after a
-blend's `of`, or a tank's or offer's name after `leave`. Write `"Cabernet Sauvignon"` for the one
-wine, or `"Cabernet" "Sauvignon"` for the two. The words may run on through a `#`, as in
-`leave Cuve # 2`, but don't begin in a comment. The name may be anywhere in the file, and case and
-the amount of space between words are ignored. Only whole words count, and only names that the file
-has: `leave Cuve # 2, sold` leaves `Cuve` alone.
+Put quotes around a name with spaces. A line is refused if they may have been forgotten:
+- On a `tank` or `blend` line, a comment can't come directly after a wine's name that has no quotes.
+  In place of `Lot # 5`, write `"Lot # 5"` for the name, or `"Lot"  # 5` for the comment.
+- After a blend's `of`, several unquoted words can't spell the name of a wine or blend that's
+  anywhere in the file. Write `"Cabernet Sauvignon"` for one wine, or `"Cabernet" "Sauvignon"` for
+  two. The same goes for a tank's or offer's name after `leave`. The words may run on through a `#`,
+  as in `leave Cuve # 2`, but don't begin in a comment. This check ignores case, and the amount of
+  space between words.
 
 ## Blending
 
-Once a plan blends, the search is run again in full with less: with one wine taken out of one blend,
-with one wine left as it is while the other blended wines may go into any of their blends, and with
-no blends. That's repeated until none of them gives a plan, so a plan that blends takes longer.
+A `blend` line is only a permission. Blending can't be undone, so the program first looks for a plan
+that keeps every wine apart. If its plan does blend, it searches again with less: with one wine out
+of one blend, with one wine left as it is while the other blended wines may change blends, and with
+no blends. It stops when none of those gives a plan.
 
-Price comes first, so these searches have just the tanks that are hired. If none is, each is also run
-with all the offers, and the one with no blends with each set of them that the file would try, in
-case that leads to a plan that still hires nothing. That can take a minute or two.
+Price comes first, so those searches have just the tanks that are hired. If none is, the offers are
+tried too, in case they lead to a plan that blends less and still hires nothing.
 
 ## Leaving a tank alone
 
@@ -75,38 +113,62 @@ minimum, as in `tank A3 5000 min-fill 0% holds 2000 Merlot`.
 
 ## Hiring tanks
 
-A hired tank arrives empty and washed before work on its `from` day. Its dates may be closed days,
-but have to be from `start` to the day before `harvest`. The price is for the whole hire.
+Each `hire` line is an offer. A hired tank arrives empty and washed before work on its `from` day.
+Its dates may be closed days, but have to be from `start` to the day before `harvest`. A tank that
+goes back is never room for the harvest, and one that stays is like one of your own. The price is
+for the whole hire.
 
-If a plan is found without hiring, the output begins with "No tank needs to be hired." Otherwise it
-begins with the cheapest set of offers for which a plan is found:
+If a plan is found that hires nothing, the output begins with "No tank needs to be hired." Otherwise
+it begins with the cheapest set of offers for which a plan is found:
 
     Hire H1, 5,000 L, from 2027-09-03 until 2027-09-04, for 400.
     The hire comes to 400.
 
-Ties go to fewer tanks, and then to earlier lines. The map shows the hired tanks that stay.
-
-With more than six offers, the set needn't be the cheapest, and a tie may go either way. No plan was
-found with one of its tanks left out. If the file gets a plan with only its first six offers, or with
-any one offer alone, it gets a plan that costs no more. A cheaper pair or larger set with a later
-offer in it may be missed, so list the likeliest offers first. If anything is hired, the total is
-followed by:
-
-    With more than six offers, a cheaper set may exist.
+Ties go to fewer tanks, and then to earlier lines. A tank is never hired if the plan keeps every
+rule with that tank and its orders struck out. The map shows the hired tanks that stay.
 
 ## When there's no plan
 
 "No plan is possible" is followed by reasons that rule out every plan, such as a wine that no
 combination of tanks fits. "No plan was found" means that the search gave up. It says what its
 closest attempt left undone, and whether it found a plan with more days or higher daily limits.
+
 Failing that, either answer ends with the size of one more tank that gives a plan, if one was found.
-The reasons and the advice allow for every offer, so following the advice may mean hiring too.
+The size is a multiple of 100 L. The reasons and the advice allow for every offer, so following the
+advice may mean hiring too.
 
-The search prefers less pumping and less blending, but doesn't promise the least. A cellar of 300
-tanks takes a few seconds, and one of 1,000 about half a minute. A blocked one takes many searches:
-up to a minute for 60 tanks and six offers on four cores, and over a minute for 300 tanks.
+## Limits
 
-## How far it's been checked
+**The file**
+- Numbers go up to a billion.
+- A no-break or doubled space inside a quoted name makes it another name.
+- The check for forgotten quotes only knows whole words, and names that the file has. So
+  `leave Cuve # 2, sold` leaves `Cuve` alone.
+- A `closed` date outside the working period is ignored, so check its year.
+
+**The plan**
+- The search can miss a plan, above all one with almost no washing or pumping to spare. It prefers
+  less pumping and less blending, but doesn't promise the least.
+- If the search misses a plan, it may blend without warning, or hire a dearer set of tanks.
+- When the offers are tried for less blending, they're tried all together. Smaller sets of them are
+  only tried with no blends at all.
+- With more than six offers, a cheaper set may be missed, and the output says so if anything is
+  hired. A tie may go either way. The bill is no more than with just the first six offers, or any one
+  alone, and no plan was found with one of the hired tanks left out. List the likeliest offers first.
+
+**The advice**
+- An impossible job isn't always recognized as one, and then gets "No plan was found".
+- Advice on days or daily limits may ask for more than is needed. In a large, tight cellar, a smaller
+  tank than the advised one may also do.
+
+**The time**
+- A plan for 300 tanks takes a few seconds, and one for 1,000 about half a minute. Blends or many
+  offers can make that a minute or two.
+- A blocked cellar prints nothing until the extra tank is sized. On four cores, that takes up to a
+  minute for 60 tanks with six offers, and over a minute for 300 tanks. A review measured 15 minutes
+  for 1,000 tanks.
+
+## What's proved, and what's only tested
 
 **Checked on every run.** The search only proposes a plan. An audit works through it, and through
 the plan behind any advice that "there is a plan with" more days, higher limits or one more tank. If
@@ -145,34 +207,17 @@ assume that no two tanks or offers share a name. They trust the few lines that g
 level and sediment, and those that add the advised days or limits to a cellar. They don't say that
 the program finds a plan, that it finishes, or that it never stops with an error.
 
-**Only tested:**
-- Reading the file: that each minimum, `rack` and `leave` line reaches the right tank, that the
-  dates, limits, blends and offers are the ones you wrote, and that a repeated name, or one that
-  lacks its quotes, is refused.
-- The printed text. A script follows the orders by its own rules, and checks each name, level, date
-  and daily total, the map and the accounts. It's given two large cellars, and 300 small ones with
-  nested blends and tanks that have their own minimums, of which about half have a plan. It also
-  checks the lines that say what to hire, on 150 small cellars with offers and one of 60 tanks.
-- That tanks which are left alone change nothing else, and are printed on the map and in the
-  accounts. On 300 small cellars, a script follows each plan, and compares the hiring, the orders or
-  the reasons with those of the file without them.
-- That the set of offers is the cheapest, or with more than six that it has no tank to spare. On tiny
-  cellars, it's compared with an exhaustive model. On larger ones, the search can miss the plan for a
-  cheaper set.
-- That the bill is no more than with the first six offers or any one alone, and that no tank is hired
-  whose orders could be struck out. These are tried on hundreds of small cellars, many with a plan
-  that the search misses.
-- That the advised tank is printed with the right size, a multiple of 100 L, and that 100 L less
-  gives no plan. A script adds both tanks to the file, and runs it again. In a large, tight cellar
-  the search is uneven, so a smaller tank may still do.
-- That an impossible job is recognized as one, which it isn't always, and what's printed when
-  there's no plan: the reasons, their figures and the closest attempt.
-- That the advice is printed with the right figures. On tiny cellars, they're read back from the
-  sentence, and an exhaustive model has to have a plan with them.
-- That no plan is found with just the rest of a plan's blending. 300 crowded cellars are planned again
-  in each of the three ways under "Blending".
-- That the search finds a plan when there is one, and that it doesn't blend needlessly. These are
-  compared with an exhaustive model, on tiny cellars. The search does miss a few plans, even there,
-  and may then blend a wine that it didn't have to. It's also given larger cellars in which a few
-  large tanks have to be emptied, because there's no time to wash many small ones. It can still miss
-  a plan that has almost no washing or pumping to spare.
+**Only tested.** The rest has tests, and no proof.
+- Reading the file is tested on examples and drawn lines. That covers each line reaching the right
+  tank with the figures that you wrote, and the refusal of repeated names and forgotten quotes.
+- The printed orders, hires, map and accounts are checked by a script that follows them by its own
+  rules, on hundreds of small cellars and a few large ones.
+- An exhaustive solver checks, on tiny cellars, that plans are found, that the cheapest offers are
+  taken, and that wines aren't blended needlessly. The search misses a few plans even there.
+- Cellars are planned again with less blending, with fewer offers, and without the tanks that are
+  left alone, to check what this page says of each. Other tests strike out each hired tank's orders.
+- The printed advice is read back and followed, and has to give a plan. An advised tank has to give
+  none with 100 L less. The printed reasons and the closest attempt are tested on examples.
+
+To run the proofs and the tests, use `stet prove` and `stet test --scripts`. NOTES.md has the rules
+that this page leaves out, and AGENTS.md is a guide to the code.

@@ -4,6 +4,23 @@ import ../main {
   Settings, cooperative, cooperative_orders, one_day, slow_pump, two_days, with_tool,
 }
 
+const readme: [u8] = embed "../../README.md"
+const small: [u8] = embed "../../examples/small.txt"
+
+fn is_shown_in_readme(text: Str) -> Bool {
+  indented = text.lines().map(line => if line.is_empty() { "" } else { "    {line}" })
+  readme.contains("\n\n" + indented.join("\n") + "\n\n")
+}
+
+test "README.md's first plan runs as it's shown" with scenarios {
+  with_tool(() => {
+    write_file("cellar.txt", small)
+    result = run_command("cellar.txt")
+    expect result.exit_code == 0
+    expect is_shown_in_readme(small.utf8_lossy()) and is_shown_in_readme(result.stdout)
+  })
+}
+
 test "the example prints its work orders, the map and the accounts" with scenarios {
   with_tool(() => {
     write_file("cellar.txt", cooperative)
