@@ -24,8 +24,8 @@
 
 ## Other rules
 - Sediment counts toward a tank's minimum fill.
-- A tank's clear wine may be drawn off its sediment in several goes, and may go back to that tank
-  once it's been washed.
+- Nothing is pumped into a tank that's waiting to be racked, not even to top it up. Its clear wine
+  may be drawn off in several goes, and may go back to that tank once it's been washed.
 - Any wine may be moved to make way for another, even if it needs no work itself, unless its tank is
   left alone.
 - Spare washes before the harvest go to the remaining empty tanks, largest first. The map marks any

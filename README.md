@@ -85,11 +85,11 @@ Lines end with LF or CR LF.
 Put quotes around a name with spaces. A line is refused if they may have been forgotten:
 - On a `tank` or `blend` line, a comment can't come directly after a wine's name that has no quotes.
   In place of `Lot # 5`, write `"Lot # 5"` for the name, or `"Lot"  # 5` for the comment.
-- After a blend's `of`, several unquoted words can't spell the name of a wine or blend that's
-  anywhere in the file. Write `"Cabernet Sauvignon"` for one wine, or `"Cabernet" "Sauvignon"` for
-  two. The same goes for a tank's or offer's name after `leave`. The words may run on through a `#`,
-  as in `leave Cuve # 2`, but don't begin in a comment. This check ignores case, and the amount of
-  space between words.
+- After a blend's `of`, two or more unquoted words in a row can't spell the name of any wine or blend
+  in the file, even the blend's own. Write `"Cabernet Sauvignon"` for one wine, or
+  `"Cabernet" "Sauvignon"` for two. The same goes for a tank's or offer's name after `leave`. The
+  words may run on through a `#`, as in `leave Cuve # 2`, but don't begin in a comment. This check
+  ignores case, and the amount of space between words.
 
 ## Blending
 
@@ -216,8 +216,8 @@ the program finds a plan, that it finishes, or that it never stops with an error
   taken, and that wines aren't blended needlessly. The search misses a few plans even there.
 - Cellars are planned again with less blending, with fewer offers, and without the tanks that are
   left alone, to check what this page says of each. Other tests strike out each hired tank's orders.
-- The printed advice is read back and followed, and has to give a plan. An advised tank has to give
-  none with 100 L less. The printed reasons and the closest attempt are tested on examples.
+- On small cellars, the printed advice is read back and followed. It has to give a plan, and a tank
+  of 100 L less mustn't. The printed reasons and the closest attempt are mostly tested on examples.
 
 To run the proofs and the tests, use `stet prove` and `stet test --scripts`. NOTES.md has the rules
 that this page leaves out, and AGENTS.md is a guide to the code.
